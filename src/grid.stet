@@ -1,0 +1,54 @@
+// The grid that a mountain stands on, seen from the side. Row 0 is at the top.
+
+// At three columns to a cell, the whole grid fits on a terminal of 80 by 24.
+pub const width = 26
+pub const height = 19
+pub const spot_count = width * height
+
+// A cell's position, counted row by row.
+pub type Spot = Int where 0 <= it < spot_count
+
+pub type Direction = up | down | left | right
+
+pub fn column_of(spot: Spot) -> Int { spot % width }
+pub fn row_of(spot: Spot) -> Int { spot / width }
+
+pub fn spot_at(column: Int, row: Int) -> Spot {
+  require 0 <= column < width and 0 <= row < height
+
+  row * width + column
+}
+
+// Returns the next spot in this direction, or none at the edge of the grid.
+pub fn beside(spot: Spot, direction: Direction) -> Spot? {
+  match direction {
+    :up => if spot >= width { spot - width } else { none }
+    :down => if spot < spot_count - width { spot + width } else { none }
+    :left => if column_of(spot) > 0 { spot - 1 } else { none }
+    :right => if column_of(spot) < width - 1 { spot + 1 } else { none }
+  }
+}
+
+pub fn neighbors(spot: Spot) -> List<Spot> {
+  Direction.all.filter_map(direction => beside(spot, direction))
+}
+
+pub fn spots_where(is_wanted: fn(Spot) -> Bool) -> List<Spot> {
+  var spots = List<Spot>()
+  for spot in 0..spot_count {
+    if is_wanted(spot) { spots.push(spot) }
+  }
+
+  spots
+}
+
+// Counts the steps from one spot to another, with nothing in the way.
+pub fn steps_between(from: Spot, to: Spot) -> Int {
+  (column_of(from) - column_of(to)).abs() + (row_of(from) - row_of(to)).abs()
+}
+
+test "a spot's neighbors are the spots one step from it" {
+  for spot in 0..spot_count {
+    expect neighbors(spot).sorted() == spots_where(other => steps_between(spot, other) == 1)
+  }
+}

@@ -1,0 +1,31 @@
+// What a cell can hold.
+import ./grid { Spot, spot_count }
+
+pub type Ground =
+  | sky
+  | stone  // dead, and too hard to dig
+  | rock   // alive, and soft enough to dig
+
+// The ground at every spot.
+pub type Terrain = List<Ground> where it.size == spot_count
+
+pub fn Ground.is_passable(self) -> Bool { self is :rock }
+
+pub fn touches_sky(terrain: Terrain, spot: Spot) -> Bool {
+  grid.neighbors(spot).any(other => terrain[other] is :sky)
+}
+
+// Returns the spots where a miner can enter the mountain, in order from its left foot, over the
+// peak, to its right foot.
+pub fn ways_in(terrain: Terrain) -> List<Spot> {
+  surface(terrain).filter(spot => terrain[spot].is_passable())
+}
+
+// Returns the mountain's outermost spots, in the same order as `ways_in`.
+pub fn surface(terrain: Terrain) -> List<Spot> {
+  spots = grid.spots_where(spot => terrain[spot] is not :sky and touches_sky(terrain, spot))
+  spots.sorted_by(spot => {
+    (column, row) = (grid.column_of(spot), grid.row_of(spot))
+    (column, if column < grid.width / 2 { -row } else { row })
+  })
+}

@@ -1,0 +1,46 @@
+// mountain
+//
+// Plays The Mountain That Heals on the terminal.
+import cli
+import io
+import screen_io { ScreenIo }
+import terminal
+import extra/term_ui as ui
+import ./app { App }
+import ./view
+
+// Dig for amber inside a living mountain.
+data Options {
+  seed: u32?,  // grow the mountain from this number
+}
+
+Options is cli.Cli { seed as "--seed N" }
+
+// How long the program has to finish after a signal such as SIGTERM.
+const time_to_stop = 5s
+
+// Takes over the terminal, runs the view until it ends, and then puts the terminal back.
+fn run_on_screen(edit app: App) -> ui.Ending {
+  (ending, received) = terminal.full_screen(time_to_stop, screen => with ScreenIo = screen.io() {
+    ui.run(edit app, (edit draft, edit provider) => with ui.View = edit provider {
+      view.show(draft)
+    })
+  })
+
+  // If a signal stopped the program, it exits by that signal once main has returned.
+  if received is some(signal) { Signals.exit_with_signal(signal) }
+  ending
+}
+
+fn main() -> u8 {
+  options = cli.read<Options>("mountain") catch e { return cli.report(e) }
+  var app = App.new(options.seed else u32(Random.below(1_000_000)))
+  ending = run_on_screen(edit app) catch e {
+    return io.report(1, "mountain: can't use the terminal: {e}")
+  }
+
+  match ending {
+    :quit => 0
+    :interrupted => 130  // as a shell reports Ctrl-C
+  }
+}
