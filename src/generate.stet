@@ -2,18 +2,22 @@
 import random { Rng }
 import ./grid { Spot }
 import ./ground { Ground, Terrain }
+import ./veins { Veins }
 
 const way_in_count = 9
+const vein_count = 6
 const peak_column = grid.width / 2
+const heart_row = grid.height - 3
 
 // The row of the skyline at each distance from the peak, before it's roughened.
 const skyline = [0, 1, 1, 2, 3, 4, 5, 6, 7, 9, 11, 14]
 
-pub fn terrain(seed: u32) -> Terrain {
+pub fn mountain(seed: u32) -> (Terrain, Veins) {
   var rng = random.new(seed)
   var hill: Terrain = raise_hill(edit rng)
   harden_crust(edit hill, edit rng)
-  hill
+  veins = grow_veins(edit hill, edit rng)
+  (hill, veins)
 }
 
 // The skyline never rises on the way out from the peak, so the hill has no overhangs or valleys.
@@ -37,8 +41,45 @@ fn harden_crust(edit hill: Terrain, edit rng: Rng) {
   for spot in surface { hill[spot] = :stone }
 
   candidates = surface.filter(spot => grid.neighbors(spot).any(inner => hill[inner] is :rock))
-  for nth in 0..way_in_count {
-    middle = (2 * nth + 1) * candidates.size / (2 * way_in_count)
-    hill[candidates[middle + rng.between(-1, 1)]] = :rock
+  for spot in spread_over(candidates, way_in_count, edit rng) { hill[spot] = :rock }
+}
+
+// Picks this many of the spots, at roughly even intervals.
+fn spread_over(spots: [Spot], count: Size, edit rng: Rng) -> List<Spot> {
+  List.filled_by(count, nth => spots[(2 * nth + 1) * spots.size / (2 * count) + rng.between(-1, 1)])
+}
+
+// Each vein starts under the crust, and wanders toward the heart until it meets another.
+fn grow_veins(edit hill: Terrain, edit rng: Rng) -> Veins {
+  heart = grid.spot_at(peak_column - rng.below(2), heart_row)
+  hill[heart] = :heart
+  var veins = Veins.new(heart)
+
+  // A vein that started level with the heart would run dead straight.
+  slopes = ground.surface(hill).filter(spot => grid.row_of(spot) < heart_row - 1)
+  var starts = spread_over(slopes, vein_count, edit rng)
+  rng.shuffle(edit starts)
+  for start in starts {
+    var path = List<Spot>(), spot = start
+    while ground.touches_sky(hill, spot) { spot = step_toward(heart, spot, edit rng) }
+    while veins.index_at(spot) is none and not veins.grow(spot) {
+      path.push(spot)
+      spot = step_toward(heart, spot, edit rng)
+    }
+
+    for earlier in reverse path {
+      if not veins.grow(earlier) { panic("each spot of the path is next to the one after it") }
+    }
   }
+
+  veins
+}
+
+// A step is likelier to go the way that it has further to go, so that a vein doesn't end in an L.
+fn step_toward(goal: Spot, spot: Spot, edit rng: Rng) -> Spot {
+  (column, row) = (grid.column_of(spot), grid.row_of(spot))
+  (across, down) = (grid.column_of(goal) - column, grid.row_of(goal) - row)
+  sideways = grid.spot_at(column + across.sign(), row)
+  upright = grid.spot_at(column, row + down.sign())
+  if rng.below(across.abs() + down.abs()) < across.abs() { sideways } else { upright }
 }

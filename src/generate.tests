@@ -1,13 +1,24 @@
+import ./sap
+
 test "a seed always grows the same mountain, and another seed doesn't" {
-  expect terrain(1) == terrain(1) and terrain(1) != terrain(2)
+  expect mountain(1) == mountain(1) and mountain(1) != mountain(2)
 }
 
 test "a mountain has nine ways in, apart from each other, with rock behind each" (seed: u32) {
-  hill = terrain(seed)
+  (hill, _) = mountain(seed)
   ways = ground.ways_in(hill)
   expect ways.size == 9
   for way in ways {
     expect grid.neighbors(way).any(inner => hill[inner].is_passable())
     expect not grid.neighbors(way).any(other => ways.has(other))
   }
+}
+
+test "veins run through living ground, once through a spot, and feed most of it" (seed: u32) {
+  (hill, veins) = mountain(seed)
+  expect Set.of(veins.segments.map(segment => segment.spot)).size == veins.segments.size
+  expect veins.segments.all(segment => hill[segment.spot].is_living())
+
+  fed = sap.distances(hill, veins).count(distance => distance < sap.dry)
+  expect 10 * fed >= 8 * hill.count(cell => cell.is_living())
 }

@@ -5,9 +5,13 @@ pub type Ground =
   | sky
   | stone  // dead, and too hard to dig
   | rock   // alive, and soft enough to dig
+  | heart  // where the veins begin
 
 // The ground at every spot.
 pub type Terrain = List<Ground> where it.size == spot_count
+
+// Whether sap can seep through it.
+pub fn Ground.is_living(self) -> Bool { self is :rock | :heart }
 
 pub fn Ground.is_passable(self) -> Bool { self is :rock }
 

@@ -1,0 +1,65 @@
+// How sap seeps from the working veins into the ground around them.
+import ./grid { Direction, Spot, spot_count }
+import ./ground { Terrain }
+import ./veins { Veins }
+
+// Sap is used up before it has seeped this many steps from a vein.
+pub const dry = 5
+
+// How many steps the sap has seeped to get here.
+pub type Distance = Int where 0 <= it <= dry
+pub type Distances = List<Distance> where it.size == spot_count
+
+// Whether a chain of living ground leads from this spot to a working vein, in at most `steps`.
+pub spec fn is_fed(terrain: Terrain, veins: Veins, spot: Spot, steps: Int) -> Bool {
+  decreases max(steps, 0)
+
+  if not terrain[spot].is_living() { return false }
+  if veins.works_at(spot) { return true }
+  steps > 0 and any direction: Direction {
+    grid.beside(spot, direction) is some(next) and is_fed(terrain, veins, next, steps - 1)
+  }
+}
+
+// Returns each spot's distance from a working vein, through living ground.
+pub fn distances(terrain: Terrain, veins: Veins) -> Distances {
+  claim every spot in 0..spot_count {
+    every steps in 0..dry {
+      (result[spot] <= steps) == is_fed(terrain, veins, spot, steps)
+    }
+  }
+
+  is_working = veins.working()
+  var known: Distances = List.filled(spot_count, Distance(dry))
+  for round in 0..dry {
+    invariant every spot in 0..spot_count {
+      every steps in 0..round {
+        (known[spot] <= steps) == is_fed(terrain, veins, spot, steps)
+      }
+    }
+
+    known = List.filled_by(spot_count, spot => {
+      seep(terrain[spot].is_living(), is_working[spot], nearest_beside(known, spot))
+    })
+  }
+
+  known
+}
+
+table seep(is_living: Bool, is_on_vein: Bool, nearest: Distance) -> Distance {
+  false | _     | _ => dry
+  true  | true  | _ => 0
+  true  | false | _ => min(nearest + 1, dry)
+}
+
+// Returns the distance of this spot's best-fed neighbor.
+pub fn nearest_beside(known: Distances, spot: Spot) -> Distance {
+  min(
+    min(distance_toward(known, spot, :up), distance_toward(known, spot, :down)),
+    min(distance_toward(known, spot, :left), distance_toward(known, spot, :right)),
+  )
+}
+
+fn distance_toward(known: Distances, spot: Spot, direction: Direction) -> Distance {
+  if grid.beside(spot, direction) is some(next) { known[next] } else { dry }
+}
