@@ -1,19 +1,28 @@
 // What a cell can hold.
 import ./grid { Spot, spot_count }
 
+const fresh_gap = 120
+
+// How much of an opening is still to close.
+pub type Gap = Int where 1 <= it <= fresh_gap
+pub data Wound { gap: Gap = fresh_gap }
+
 pub type Ground =
   | sky
-  | stone  // dead, and too hard to dig
-  | rock   // alive, and soft enough to dig
-  | heart  // where the veins begin
+  | stone        // dead, and too hard to dig
+  | rock         // alive, and soft enough to dig
+  | heart        // where the veins begin
+  | open(Wound)  // dug out
+  | scar         // healed, and too tough to dig again
 
 // The ground at every spot.
 pub type Terrain = List<Ground> where it.size == spot_count
 
 // Whether sap can seep through it.
-pub fn Ground.is_living(self) -> Bool { self is :rock | :heart }
+pub fn Ground.is_living(self) -> Bool { self is :rock | :heart | :scar }
 
-pub fn Ground.is_passable(self) -> Bool { self is :rock }
+// Whether a miner can walk or dig through it.
+pub fn Ground.is_passable(self) -> Bool { self is :rock | :open(_) }
 
 pub fn touches_sky(terrain: Terrain, spot: Spot) -> Bool {
   grid.neighbors(spot).any(other => terrain[other] is :sky)

@@ -66,6 +66,8 @@ fn tile_at(terrain: Terrain, veins: Veins, distance: sap.Distance, spot: Spot) -
     :rock if veins.index_at(spot) is not none =>
       tile(vein_at(veins, spot), sap_red, earth(distance))
     :rock => tile("░░░", :rgb(128, 92, 60), earth(distance))
+    :open(_) => tile("   ", :usual, :black)
+    :scar => tile("╳╳╳", :rgb(214, 160, 190), :rgb(96, 62, 92))
     :heart => tile("(♥)", :rgb(255, 220, 225), :rgb(190, 30, 60))
   }
 }

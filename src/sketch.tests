@@ -7,6 +7,8 @@ table ground_for(mark: u8) -> Ground {
   ' '        => :sky
   '.' or '=' => :rock
   'H'        => :heart
+  'o'        => :open(ground.Wound {})
+  'X'        => :scar
   else       => :stone
 }
 
@@ -30,5 +32,18 @@ pub fn veins_of(picture: Str) -> Veins {
   var drawn = Veins.new(spots_of(picture, 'H')[0]), loose = spots_of(picture, '=')
   for _ in 0..loose.size { loose.retain(spot => not drawn.grow(spot)) }
   expect loose.is_empty()
+  drawn
+}
+
+// Returns the picture with an X wherever the terrain has a scar.
+pub fn with_scars(picture: Str, cells: Terrain) -> Text {
+  var drawn = ""
+  for row, line in picture.lines() {
+    if row > 0 { drawn.add("\n") }
+    for column, mark in line.bytes {
+      drawn.push_char(if cells[grid.spot_at(column, row)] is :scar { 'X' } else { Char(mark) })
+    }
+  }
+
   drawn
 }

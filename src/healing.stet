@@ -1,0 +1,83 @@
+// How the mountain knits its tunnels shut.
+import ./grid { Direction, Spot, spot_count }
+import ./ground { Ground, Terrain }
+import ./sap { Distance, dry }
+import ./veins { Veins }
+
+// How much of an opening's gap closes in a turn, by the distance from a vein of its best-fed wall.
+// A fresh cut lasts 10, 15, 20, 30 or 40 turns.
+pub table pace(wall: Distance) -> Size {
+  0    => 12
+  1    => 8
+  2    => 6
+  3    => 4
+  4    => 3
+  else => 0
+}
+
+// Ground that's nearer a vein always heals faster.
+claim every near: Distance {
+  every far: Distance {
+    if near < far { pace(near) > pace(far) }
+  }
+}
+
+// Whether this spot has a solid wall that's at most `steps` from a working vein.
+pub spec fn has_fed_wall(terrain: Terrain, veins: Veins, spot: Spot, steps: Int) -> Bool {
+  any direction: Direction {
+    grid.beside(spot, direction) is some(wall) and sap.is_fed(terrain, veins, wall, steps)
+  }
+}
+
+// Healing only ever narrows an opening or turns it to scar.
+pub spec fn only_heals(before: Terrain, after: Terrain) -> Bool {
+  every spot in 0..spot_count {
+    after[spot] == before[spot] or (before[spot] is :open(_) and after[spot] is :open(_) | :scar)
+  }
+}
+
+// Returns the terrain after one turn of healing.
+pub fn knit(terrain: Terrain, veins: Veins) -> Terrain {
+  claim only_heals(terrain, result)
+
+  // A cell heals if, and only if, it's open and one of its walls is connected to a working vein.
+  claim every spot in 0..spot_count {
+    (result[spot] != terrain[spot])
+      == (terrain[spot] is :open(_) and has_fed_wall(terrain, veins, spot, dry - 1))
+  }
+
+  // It heals at the pace of the wall that's nearest a vein.
+  claim every spot in 0..spot_count {
+    every steps in 0..dry {
+      if has_fed_wall(terrain, veins, spot, steps)
+          and (steps == 0 or not has_fed_wall(terrain, veins, spot, steps - 1)) {
+        result[spot] == narrowed(terrain[spot], pace(steps))
+      }
+    }
+  }
+
+  distances = sap.distances(terrain, veins)
+  List.filled_by(spot_count, spot => {
+    narrowed(terrain[spot], pace(sap.nearest_beside(distances, spot)))
+  })
+}
+
+fn narrowed(cell: Ground, amount: Size) -> Ground {
+  :open(wound) = cell else return cell
+  if amount >= wound.gap { :scar } else { :open(ground.Wound { gap: wound.gap - amount }) }
+}
+
+// Returns the terrain once everything that can heal has healed.
+pub fn settle(terrain: Terrain, veins: Veins) -> Terrain {
+  claim only_heals(terrain, result)
+  claim knit(result, veins) == result
+
+  var now: Terrain = copy terrain
+  loop {
+    invariant only_heals(terrain, now)
+
+    next = knit(now, veins)
+    if next == now { return now }
+    now = next
+  }
+}
