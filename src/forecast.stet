@@ -1,0 +1,83 @@
+// How many turns each opening has left.
+import ./grid { spot_count }
+import ./ground { Terrain }
+import ./healing
+import ./veins { Veins }
+
+// For each open spot, the turn on which it closes. It's none for one that never will, and for a
+// spot that isn't open.
+pub type Countdowns = List<Size?> where it.size == spot_count
+
+// The terrain after this many turns in which nobody digs, and the supply doesn't change.
+pub spec fn after_waiting(terrain: Terrain, veins: Veins, turns: Int) -> Terrain {
+  decreases max(turns, 0)
+
+  if turns <= 0 {
+    terrain
+  } else {
+    healing.knit(after_waiting(terrain, veins, turns - 1), veins)
+  }
+}
+
+spec fn has_run_out(countdown: Size?, turns: Int) -> Bool {
+  countdown is some(left) and left <= turns
+}
+
+// A wall that closes passes sap on to the next cell, so no formula for one cell would be right.
+// This heals a copy of the terrain, and notes when each cell closes.
+pub fn countdowns(terrain: Terrain, veins: Veins) -> Countdowns {
+  // However long the miner waits, an opening has closed if, and only if, its count has run out.
+  claim every spot in 0..spot_count {
+    every turns: Size {
+      if terrain[spot] is :open(_) {
+        (after_waiting(terrain, veins, turns)[spot] is :scar) == has_run_out(result[spot], turns)
+      }
+    }
+  }
+
+  var closings: Countdowns = List<Size?>.filled(spot_count, none)
+  var now: Terrain = copy terrain, turn: Size = 0
+  loop {
+    invariant now == after_waiting(terrain, veins, turn) and healing.only_heals(terrain, now)
+    invariant every spot in 0..spot_count {
+      if closings[spot] is some(left) { left <= turn }
+    }
+
+    invariant every spot in 0..spot_count {
+      every turns in 0..=turn {
+        if terrain[spot] is :open(_) {
+          (after_waiting(terrain, veins, turns)[spot] is :scar)
+            == has_run_out(closings[spot], turns)
+        }
+      }
+    }
+
+    next = healing.knit(now, veins)
+    if next == now {
+      prove every turns: Size {
+        if turns >= turn { after_waiting(terrain, veins, turns) == now }
+      } by {
+        stays_settled(terrain, veins, turn, turns)
+      }
+
+      return closings
+    }
+
+    turn += 1
+    closings = List.filled_by(spot_count, spot => {
+      if now[spot] is :open(_) and next[spot] is :scar { turn } else { closings[spot] }
+    })
+
+    now = next
+  }
+}
+
+// Once a turn has changed nothing, no later one does.
+proof fn stays_settled(terrain: Terrain, veins: Veins, settled: Size, turns: Int) {
+  require after_waiting(terrain, veins, settled + 1) == after_waiting(terrain, veins, settled)
+  claim if turns >= settled {
+    after_waiting(terrain, veins, turns) == after_waiting(terrain, veins, settled)
+  }
+
+  if turns > settled { stays_settled(terrain, veins, settled, turns - 1) }
+}
