@@ -1,0 +1,72 @@
+import ./forecast
+import ./sketch
+
+fn game_on(picture: Str) -> Game { Game.on(sketch.terrain(picture), sketch.veins_of(picture)) }
+
+table action_for(key: Char) -> Action {
+  '^'  => :step(:up)
+  'v'  => :step(:down)
+  '<'  => :step(:left)
+  '>'  => :step(:right)
+  'g'  => :give_up
+  else => :wait
+}
+
+// Enters by the first way in if the miner is at camp, plays the keys, and returns the last outcome.
+fn Game.play(edit self, keys: Str) -> Outcome {
+  var outcome = Outcome.carried_on
+  if @trip is none { outcome = @act(:enter(ground.ways_in(@terrain)[0])) }
+  for key in keys.chars { outcome = @act(action_for(key)) }
+  outcome
+}
+
+test "a tunnel is scar by the next trip, and its way in is lost" {
+  picture = " ....H\n ....."
+  var game = game_on(picture)
+  expect game.play("") is :carried_on and game.play(">><<<") is :came_home
+  expect sketch.with_scars(picture, game.terrain) == " ....H\n XXX.."
+  expect ground.ways_in(game.terrain) == [grid.spot_at(1, 0)]
+  expect game.act(:enter(grid.spot_at(1, 1))) fails Refusal.no_way_in
+  expect game.play("v") fails Refusal.scar
+}
+
+test "a tunnel that no sap reaches is still open on the next trip, and costs no swings" {
+  var game = game_on(" ..#H")
+  expect game.play("><<") is :came_home
+  expect game.play(">") is :carried_on and game.trip?.swings == 20
+}
+
+test "the miner is caught on the very turn that the count gives" {
+  var game = game_on(" .H")
+  _ = game.play("")
+  expect forecast.countdowns(game.terrain, game.veins)[1] == 9
+  expect game.play("........") is :carried_on
+  expect game.play(".") is :caught and game.trip is none
+}
+
+test "the miner can step out of a cell on its last turn" {
+  var game = game_on(" .H")
+  expect game.play("........<") is :came_home
+}
+
+test "stone, the heart and the edge of the world can't be dug" {
+  var game = game_on(" .H")
+  expect game.play(">") fails Refusal.heart
+  expect game.play("v") fails Refusal.stone
+  expect game.play("^") fails Refusal.stone
+}
+
+test "a pick lasts twenty swings, and a miner who's stuck can give up" {
+  var game = game_on(" ......................#H")
+  expect game.play(">".repeat(19)) is :carried_on
+  expect game.play(">") fails Refusal.blunt_pick
+  expect game.play("<") is :carried_on
+  expect game.play("g") is :gave_up and game.trips_begun == 1
+}
+
+test "the miner has to be in the right place to act" {
+  var game = game_on(" ..H")
+  expect game.act(each(Action.wait, :give_up, :step(:left))) fails Refusal.at_camp
+  _ = game.play("")
+  expect game.act(:enter(1)) fails Refusal.underground
+}
