@@ -1,11 +1,64 @@
 // The state of the interface, and what the player can do to it.
-import ./generate
-import ./ground { Terrain }
-import ./veins { Veins }
+import ./game { Action, Game, Outcome }
+import ./grid { Direction, Spot }
+import ./ground
 
-pub data App { terrain: Terrain, veins: Veins }
+// What's on top of the map, and has the keyboard.
+pub type Dialog = give_up
 
-pub fn App.new(seed: u32) -> App {
-  (terrain, veins) = generate.mountain(seed)
-  App { terrain, veins }
+pub data App {
+  game: Game,
+  choice: Size = 0,  // which of the ways in is chosen, while the miner is at camp
+  message: Text = "",
+  dialog: Dialog? = none,
+}
+
+pub fn App.new(take game: Game) -> App {
+  App { game, choice: ground.ways_in(game.terrain).size / 2 }
+}
+
+// Returns none if the miner is underground, or there's no way in.
+pub fn App.chosen_way(self) -> Spot? {
+  if @game.trip is not none { return none }
+  ground.ways_in(@game.terrain).get(@choice)
+}
+
+// Underground, this is a step. At camp, it moves on to another way in.
+pub fn App.steer(edit self, direction: Direction) {
+  if @game.trip is not none { return @act(:step(direction)) }
+
+  count = ground.ways_in(@game.terrain).size
+  if count > 0 {
+    @choice = (@choice + if direction is :left | :up { -1 } else { 1 }).floor_mod(count)
+  }
+}
+
+pub fn App.go_in(edit self) {
+  if @chosen_way() is some(way) { @act(:enter(way)) }
+}
+
+pub fn App.act(edit self, action: Action) {
+  outcome = @game.act(action) catch refusal {
+    @message = refusal.message
+    return
+  }
+
+  @message = describe(outcome)
+  if @game.trip is none {
+    @choice = min(@choice, max(ground.ways_in(@game.terrain).size - 1, 0))
+  }
+}
+
+// Does what the open dialog asks about.
+pub fn App.confirm(edit self) {
+  match @dialog.take() else return {
+    :give_up => @act(:give_up)
+  }
+}
+
+table describe(outcome: Outcome) -> Text {
+  :carried_on => ""
+  :came_home  => "You're out. Overnight, your tunnel knits into scar."
+  :caught     => "The walls close, and squeeze you out like a splinter."
+  :gave_up    => "You wait for the mountain to spit you out."
 }

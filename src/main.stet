@@ -7,6 +7,7 @@ import screen_io { ScreenIo }
 import terminal
 import extra/term_ui as ui
 import ./app { App }
+import ./game { Game }
 import ./view
 
 // Dig for amber inside a living mountain.
@@ -23,7 +24,7 @@ const time_to_stop = 5s
 fn run_on_screen(edit app: App) -> ui.Ending {
   (ending, received) = terminal.full_screen(time_to_stop, screen => with ScreenIo = screen.io() {
     ui.run(edit app, (edit draft, edit provider) => with ui.View = edit provider {
-      view.show(draft)
+      view.show(edit draft)
     })
   })
 
@@ -34,7 +35,7 @@ fn run_on_screen(edit app: App) -> ui.Ending {
 
 fn main() -> u8 {
   options = cli.read<Options>("mountain") catch e { return cli.report(e) }
-  var app = App.new(options.seed else u32(Random.below(1_000_000)))
+  var app = App.new(Game.new(options.seed else u32(Random.below(1_000_000))))
   ending = run_on_screen(edit app) catch e {
     return io.report(1, "mountain: can't use the terminal: {e}")
   }

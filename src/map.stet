@@ -1,5 +1,7 @@
 // Draws the mountain. Every kind of cell has its own glyphs, so the map reads without color too.
 import extra/tui { Color, Frame, Style }
+import ./forecast
+import ./game { Game }
 import ./grid { Direction, Spot }
 import ./ground { Terrain }
 import ./sap
@@ -10,6 +12,8 @@ const snow_line = 5
 const tree_line = 12
 
 const night: Color = :rgb(14, 18, 44)
+const lamplight: Color = :rgb(255, 230, 150)
+const scar_tissue: Color = :rgb(96, 62, 92)
 const sap_red: Color = :rgb(240, 70, 90)
 
 // The ground is flushed where it's near a working vein.
@@ -45,31 +49,107 @@ fn tile(glyphs: Str, color: Color, background: Color) -> Tile {
   Tile { glyphs, style: Style { color, background } }
 }
 
-pub fn draw(edit frame: Frame, terrain: Terrain, veins: Veins) {
-  distances = sap.distances(terrain, veins)
-  left = (frame.columns - grid.width * cell_columns) / 2
-  for spot in 0..grid.spot_count {
-    cell = tile_at(terrain, veins, distances[spot], spot)
-    frame.put(
-      left + grid.column_of(spot) * cell_columns,
-      grid.row_of(spot),
-      cell.glyphs,
-      cell.style,
-    )
+// All that the map shows.
+pub type Scene {
+  terrain: Terrain,
+  veins: Veins,
+  distances: sap.Distances,
+  countdowns: forecast.Countdowns,
+  miner: Spot?,
+  chosen_way: Spot?,
+}
+
+pub fn Scene.new(game: Game, chosen_way: Spot?) -> Scene {
+  Scene {
+    terrain: game.terrain,
+    veins: game.veins,
+    distances: sap.distances(game.terrain, game.veins),
+    countdowns: forecast.countdowns(game.terrain, game.veins),
+    miner: game.trip?.at,
+    chosen_way,
   }
 }
 
-fn tile_at(terrain: Terrain, veins: Veins, distance: sap.Distance, spot: Spot) -> Tile {
-  match terrain[spot] {
-    :sky => tile(if has_star(spot) { " . " } else { "   " }, :numbered(146), night)
-    :stone => tile("███", stone_color(terrain, spot), night)
-    :rock if veins.index_at(spot) is not none =>
-      tile(vein_at(veins, spot), sap_red, earth(distance))
-    :rock => tile("░░░", :rgb(128, 92, 60), earth(distance))
-    :open(_) => tile("   ", :usual, :black)
-    :scar => tile("╳╳╳", :rgb(214, 160, 190), :rgb(96, 62, 92))
-    :heart => tile("(♥)", :rgb(255, 220, 225), :rgb(190, 30, 60))
+pub fn Scene.draw(self, edit frame: Frame) {
+  focus = @miner else @chosen_way else @veins.heart()
+  left = origin(grid.column_of(focus), grid.width, frame.columns / cell_columns) * cell_columns
+  top = origin(grid.row_of(focus), grid.height, frame.rows)
+  for spot in 0..grid.spot_count {
+    (column, row) = (left + grid.column_of(spot) * cell_columns, top + grid.row_of(spot))
+
+    // Part of a count would read as a smaller one.
+    if column + cell_columns > frame.columns { continue }
+    cell = @tile_at(spot)
+    frame.put(column, row, cell.glyphs, cell.style)
   }
+}
+
+// Returns where a line of `size` cells starts, on a screen with room for `room`. It's centered if
+// it fits, and otherwise scrolls to keep the cell at `focus` in sight.
+fn origin(focus: Int, size: Int, room: Int) -> Int {
+  if size <= room { (room - size) / 2 } else { (room / 2 - focus).clamp(room - size, 0) }
+}
+
+fn Scene.tile_at(self, spot: Spot) -> Tile {
+  background = earth(@distances[spot])
+  match @terrain[spot] {
+    :sky => @sky_tile(spot)
+    :stone => tile("███", stone_color(@terrain, spot), night)
+    :heart => tile("(♥)", :rgb(255, 220, 225), :rgb(190, 30, 60))
+    :scar if @has_vein(spot) => tile(vein_at(@veins, spot), sap_red, scar_tissue)
+    :scar => tile("╳╳╳", :rgb(214, 160, 190), scar_tissue)
+    :rock if @has_vein(spot) => tile(vein_at(@veins, spot), sap_red, background)
+    :rock => tile("░░░", :rgb(128, 92, 60), background)
+    :open(_) => @open_tile(spot)
+  }
+}
+
+fn Scene.has_vein(self, spot: Spot) -> Bool { @veins.index_at(spot) is not none }
+
+// An arrow in the sky points at each way in, and the miner stands by the chosen one.
+fn Scene.sky_tile(self, spot: Spot) -> Tile {
+  if @chosen_way is some(way) and doorstep(@terrain, way) == spot {
+    return tile(" @ ", :black, lamplight)
+  }
+
+  for direction in [Direction.down, :left, :right] {
+    way = grid.beside(spot, direction) else continue
+    if not @terrain[way].is_passable() or doorstep(@terrain, way) != spot { continue }
+    return tile(arrow(direction), :rgb(130, 220, 140), night)
+  }
+
+  tile(if has_star(spot) { " . " } else { "   " }, :numbered(146), night)
+}
+
+fn doorstep(terrain: Terrain, way: Spot) -> Spot? {
+  grid.neighbors(way).first_where(spot => terrain[spot] is :sky)
+}
+
+table arrow(direction: Direction) -> Str {
+  :up    => " ↑ "
+  :down  => " ↓ "
+  :left  => "←  "
+  :right => "  →"
+}
+
+// A mark for what's in the cell, and then its count. A count of three digits needs the mark's room.
+fn Scene.open_tile(self, spot: Spot) -> Tile {
+  countdown = @countdowns[spot]
+  count = if countdown is some(turns) { "{turns}".pad_start(2) } else { " ∞" }
+  mark = if spot == @miner { "@" } else if @has_vein(spot) { "~" } else { " " }
+  glyphs = if count.char_count() < cell_columns { "{mark}{count}" } else { count }
+
+  // The floor is checkered, so that counts which touch don't run together.
+  is_pale = (grid.column_of(spot) + grid.row_of(spot)) % 2 == 0
+  background: Color = if is_pale { :rgb(24, 24, 24) } else { :rgb(0, 0, 0) }
+  Tile { glyphs, style: Style { color: urgency(countdown), background, reverse: spot == @miner } }
+}
+
+pub table urgency(turns: Size?) -> Color {
+  none        => :rgb(130, 200, 255)
+  some(0..=3) => :rgb(255, 80, 80)
+  some(4..=9) => :rgb(255, 210, 90)
+  some(_)     => :rgb(225, 235, 225)
 }
 
 fn vein_at(veins: Veins, spot: Spot) -> Str {

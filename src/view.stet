@@ -1,12 +1,88 @@
 // What the screen shows, and what each key does.
 import extra/term_ui as ui
-import ./app { App }
-import ./map
+import extra/tui { Key, Run, Style }
+import ./app { App, Dialog }
+import ./game { Trip }
+import ./grid { Direction }
+import ./ground
+import ./map { Scene }
+
+const heading = Style { color: :numbered(214), bold: true }
+const muted = Style { dim: true }
+
+table keys_for(direction: Direction) -> [Key; 3] {
+  :up    => [:up, :char('w'), :char('k')]
+  :down  => [:down, :char('s'), :char('j')]
+  :left  => [:left, :char('a'), :char('h')]
+  :right => [:right, :char('d'), :char('l')]
+}
 
 // This runs again after every key, so it changes the state only inside a handler.
-pub fn show(app: App) {
-  ui.label("The Mountain That Heals")
-  ui.canvas((edit frame) => map.draw(edit frame, app.terrain, app.veins))
-  if ui.is_pressed(:char('q'), help: "quit") { ui.quit() }
-  ui.key_help()
+pub fn show(edit state: App) {
+  scene = Scene.new(state.game, state.chosen_way())
+  ui.column(height: :fill, padding: (1, 0), () => {
+    title_bar(state)
+    ui.canvas((edit frame) => scene.draw(edit frame))
+    if state.game.trip is some(trip) { trip_status(trip) } else { camp_status(state) }
+    ui.label(state.message)
+    if state.game.trip is none { camp_keys(edit state) } else { trip_keys(edit state) }
+  })
+
+  for direction in Direction.all {
+    for key in keys_for(direction) {
+      if ui.is_pressed(key) { state.steer(direction) }
+    }
+  }
+
+  if ui.is_pressed(:char('q')) { ui.quit() }
+  if state.dialog is some(dialog) { show_dialog(edit state, dialog) }
+}
+
+fn title_bar(state: App) {
+  ui.row(() => {
+    ui.label("The Mountain That Heals", style: heading)
+    ui.spacer()
+    ui.label("Ways in {ground.ways_in(state.game.terrain).size}")
+  })
+}
+
+fn camp_status(state: App) {
+  ui.label("At camp. Choose a way in for trip {state.game.trips_begun + 1}.")
+}
+
+fn trip_status(trip: Trip) { ui.label("Pick {trip.swings}") }
+
+fn camp_keys(edit state: App) {
+  key_line([("←→", "choose"), ("Enter", "go in"), ("q", "quit")])
+  if ui.is_pressed(:enter) { state.go_in() }
+}
+
+fn trip_keys(edit state: App) {
+  key_line([("←↑↓→", "dig"), (".", "wait"), ("g", "give up"), ("q", "quit")])
+  if ui.is_pressed(:char('.')) { state.act(:wait) }
+  if ui.is_pressed(:char('g')) { state.dialog = :give_up }
+}
+
+// `ui.key_help` would list the four arrows one by one, which doesn't fit.
+fn key_line(keys: [(Str, Str)]) {
+  runs = keys.flat_map(((key, purpose)) => {
+    [Run { text: key, style: Style { bold: true } }, Run { text: " {purpose}  ", style: muted }]
+  })
+
+  ui.styled_text(runs, wraps: false)
+}
+
+fn show_dialog(edit state: App, dialog: Dialog) {
+  match dialog {
+    :give_up => ask(edit state, "Give up this trip?", "The mountain will spit you out.")
+  }
+}
+
+fn ask(edit state: App, question: Str, consequence: Str) {
+  ui.dialog("question", question, gap: 1, () => {
+    ui.text(consequence)
+    key_line([("y", "yes"), ("n", "no")])
+    if ui.is_pressed(:char('y')) { state.confirm() }
+    if ui.is_pressed(:char('n')) or ui.is_pressed(:escape) { state.dialog = none }
+  })
 }

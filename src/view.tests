@@ -1,7 +1,64 @@
 // A Session runs the view with no terminal.
+import extra/tui { Frame }
+import ./game { Game }
+import ./sketch
 
-test "the screen shows the mountain and the keys" {
-  var session = ui.Session.new((80, 24))
-  frame = session.render((edit provider) => with ui.View = edit provider { show(App.new(1)) })
-  expect frame.text().contains("███░░░") and frame.text().contains("quit")
+const enter = "\r"
+
+fn app_on(picture: Str) -> App {
+  App.new(Game.on(sketch.terrain(picture), sketch.veins_of(picture)))
+}
+
+fn render(edit session: ui.Session, edit state: App) -> Frame {
+  session.render((edit provider) => with ui.View = edit provider { show(edit state) })
+}
+
+// Returns the text on the screen after these keys are typed.
+fn type_keys(edit state: App, keys: Str, size: (Int, Int) = (80, 24)) -> Text {
+  var session = ui.Session.new(size)
+  session.send_keys(keys)
+  render(edit session, edit state).text()
+}
+
+test "each open cell shows its count, which runs down" {
+  var state = app_on(" ....H")
+  expect type_keys(edit state, enter).contains("@29")
+  expect type_keys(edit state, "d").contains(" 48@19")
+  expect type_keys(edit state, ".").contains(" 47@18")
+}
+
+test "arrows, WASD and vi's keys all steer" {
+  var state = app_on(" ....#H\n#....##")
+  _ = type_keys(edit state, enter + each("\x1b[C\x1b[C\x1b[B\x1b[D\x1b[A", "ddsaw", "lljhk"))
+  expect state.game.trip is some(trip) and trip.at == 2 and trip.swings == 15
+}
+
+test "choosing a way in goes round the mountain" {
+  var state = App.new(Game.new(1))
+  ways = ground.ways_in(state.game.terrain)
+  _ = type_keys(edit state, "aaaaa" + enter)
+  expect state.game.trip?.at == ways[8]
+}
+
+test "a refusal is explained" {
+  var state = app_on(" .H")
+  expect type_keys(edit state, enter + "s").contains("dead stone")
+}
+
+test "giving up needs a yes" {
+  var state = app_on(" ..H")
+  expect type_keys(edit state, enter + "g").contains("Give up this trip?")
+  _ = type_keys(edit state, "dn")
+  expect state.game.trip?.at == 1
+  expect type_keys(edit state, "gy").contains("At camp")
+}
+
+test "a small screen follows the miner" {
+  var state = app_on(" ....................#H")
+  expect type_keys(edit state, enter + "d".repeat(18), (30, 10)).contains("@ ∞")
+}
+
+test "a screen of any size can be drawn" (columns: u8, rows: u8) {
+  var state = App.new(Game.new(1))
+  _ = type_keys(edit state, enter + "g", (Int(columns), Int(rows)))
 }
