@@ -56,9 +56,17 @@ pub fn App.confirm(edit self) {
   }
 }
 
-table describe(outcome: Outcome) -> Text {
-  :carried_on => ""
-  :came_home  => "You're out. Overnight, your tunnel knits into scar."
-  :caught     => "The walls close, and squeeze you out like a splinter."
-  :gave_up    => "You wait for the mountain to spit you out."
+fn describe(outcome: Outcome) -> Text {
+  match outcome {
+    :carried_on => ""
+    :found(amber) => "You pry out {amber.title}, worth {amber.worth}."
+    :came_home(0) => "You're out, with an empty sack."
+    :came_home(sack) => "You're out, with {sack} in amber!"
+    :caught(sack) => "The walls close and squeeze you out like a splinter.{describe_loss(sack)}"
+    :gave_up(sack) => "In time, the mountain spits you out.{describe_loss(sack)}"
+  }
+}
+
+fn describe_loss(sack: Size) -> Text {
+  if sack == 0 { "" } else { " You lose {sack} in amber." }
 }

@@ -1,7 +1,7 @@
 // The rules of play: a mountain, and the trips that a miner makes into it.
 import ./generate
 import ./grid { Direction, Spot, spot_count }
-import ./ground { Terrain, Wound }
+import ./ground { Amber, Terrain, Wound }
 import ./healing
 import ./veins { Veins }
 
@@ -10,18 +10,26 @@ pub const swings_per_trip = 20
 pub type Swings = Int where 0 <= it <= swings_per_trip
 
 // Where the miner is, and what they're carrying.
-pub data Trip { at: Spot, swings: Swings = swings_per_trip }
+pub data Trip { at: Spot, swings: Swings = swings_per_trip, sack: Size = 0 }
 
 pub type Game {
   pub readonly terrain: Terrain,
   pub readonly veins: Veins,
   pub readonly trip: Trip? = none,  // none while the miner is at camp
   pub readonly trips_begun: Size = 0,
+  pub readonly banked: Size = 0,  // the worth of the amber that has reached camp
+  pub readonly lost: Size = 0,    // and of the amber in sacks that never did
 }
   // The miner is never inside solid ground.
   claim if @trip is some(trip) { @terrain[trip.at] is :open(_) }
   // A scar is for ever.
   claim every method { keeps_scars(old @terrain, @terrain) }
+  // Amber is never made up or mislaid.
+  claim every method { all_amber(self) == all_amber(old self) }
+
+spec fn all_amber(game: Game) -> Int {
+  ground.buried_worth(game.terrain) + (game.trip?.sack else 0) + game.banked + game.lost
+}
 
 spec fn keeps_scars(before: Terrain, after: Terrain) -> Bool {
   every spot in 0..spot_count {
@@ -31,7 +39,8 @@ spec fn keeps_scars(before: Terrain, after: Terrain) -> Bool {
 
 pub type Action = enter(Spot) | step(Direction) | wait | give_up
 
-pub type Outcome = carried_on | came_home | caught | gave_up
+// The three that end a trip say what its sack was worth.
+pub type Outcome = carried_on | found(Amber) | came_home(Size) | caught(Size) | gave_up(Size)
 
 pub table Refusal | message: Str {
   at_camp         | "Choose a way in first."
@@ -55,11 +64,18 @@ pub fn Game.act(edit self, action: Action) -> Outcome {
   // An action that's refused costs nothing, not even a turn.
   claim if fails { identical(self, old self) }
 
+  // Amber reaches camp when the miner walks out with it, and in no other way.
+  claim if succeeds and result is :came_home(sack) {
+    sack == old @trip?.sack and @banked == old @banked + sack
+  } else {
+    @banked == old @banked
+  }
+
   // Waiting is just what the countdowns forecast.
   claim if action is :wait and old @trip is some(trip) {
     succeeds
       and if healing.knit(old @terrain, old @veins)[trip.at] is :scar {
-        result is :caught
+        result == :caught(trip.sack)
       } else {
         @terrain == healing.knit(old @terrain, old @veins)
           and @veins == old @veins
@@ -69,13 +85,9 @@ pub fn Game.act(edit self, action: Action) -> Outcome {
 
   match action {
     :enter(way) => @enter(way)
-    :step(direction) => @step(@current_trip(), direction)
-    :wait => @pass_turn(@current_trip())
-    :give_up => {
-      _ = @current_trip()
-      @end_trip()
-      :gave_up
-    }
+    :step(direction) => @step(direction)
+    :wait => @pass_turn()
+    :give_up => :gave_up(@end_trip(keeps_sack: false))
   }
 }
 
@@ -90,50 +102,47 @@ fn Game.enter(edit self, way: Spot) -> Outcome {
   outcome
 }
 
-fn Game.step(edit self, trip: Trip, direction: Direction) -> Outcome {
-  @advance(trip, grid.beside(trip.at, direction) else fail Refusal.stone)
+fn Game.step(edit self, direction: Direction) -> Outcome {
+  trip = @current_trip()
+  to = grid.beside(trip.at, direction) else fail Refusal.stone
+  if @terrain[to] is :sky { :came_home(@end_trip(keeps_sack: true)) } else { @advance(trip, to) }
 }
 
 // Moves the miner into this spot, and digs it out if need be.
 fn Game.advance(edit self, trip: Trip, to: Spot) -> Outcome {
-  match @terrain[to] {
-    :stone => fail Refusal.stone
+  require trip.sack == (@trip?.sack else 0)
+
+  cell = @terrain[to]
+  match cell {
+    :sky | :stone => fail Refusal.stone
     :scar => fail Refusal.scar
     :heart => fail Refusal.heart
-    :open(_) => @pass_turn(Trip { ..trip, at: to })
-    :rock => @dig(trip, to)
-    :sky => {
-      @end_trip()
-      :came_home
+    :open(_) => @trip = Trip { ..trip, at: to }
+    :rock | :amber(_) => {
+      if trip.swings == 0 { fail Refusal.blunt_pick }
+      @terrain[to] = :open(Wound {})
+      @trip = Trip { ..trip, at: to, swings: trip.swings - 1, sack: trip.sack + cell.worth() }
     }
   }
-}
 
-fn Game.dig(edit self, trip: Trip, to: Spot) -> Outcome {
-  require @terrain[to].is_passable()
-
-  if trip.swings == 0 { fail Refusal.blunt_pick }
-  @terrain[to] = :open(Wound {})
-  @pass_turn(Trip { ..trip, at: to, swings: trip.swings - 1 })
+  outcome = @pass_turn()
+  if outcome is :carried_on and cell is :amber(amber) { :found(amber) } else { outcome }
 }
 
 // Lets the mountain heal for a turn, around a miner who has just acted.
-fn Game.pass_turn(edit self, trip: Trip) -> Outcome {
-  require @terrain[trip.at] is :open(_)
-
-  @terrain = healing.knit(@terrain, @veins)
-  if @terrain[trip.at] is :scar {
-    @trip = none  // The miner can't be left inside the scar, even while the trip is being ended.
-    @end_trip()
-    return :caught
-  }
-
-  @trip = trip
+fn Game.pass_turn(edit self) -> Outcome {
+  trip = @current_trip()
+  healed = healing.knit(@terrain, @veins)
+  if healed[trip.at] is :scar { return :caught(@end_trip(keeps_sack: false)) }
+  @terrain = healed
   :carried_on
 }
 
-// The mountain has all night to finish healing.
-fn Game.end_trip(edit self) {
+// Returns the sack's worth. The mountain then has all night to finish healing.
+fn Game.end_trip(edit self, keeps_sack: Bool) -> Size {
+  sack = @current_trip().sack
+  if keeps_sack { @banked += sack } else { @lost += sack }
   @trip = none
   @terrain = healing.settle(@terrain, @veins)
+  sack
 }

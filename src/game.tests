@@ -23,7 +23,7 @@ fn Game.play(edit self, keys: Str) -> Outcome {
 test "a tunnel is scar by the next trip, and its way in is lost" {
   picture = " ....H\n ....."
   var game = game_on(picture)
-  expect game.play("") is :carried_on and game.play(">><<<") is :came_home
+  expect game.play("") is :carried_on and game.play(">><<<") is :came_home(0)
   expect sketch.with_scars(picture, game.terrain) == " ....H\n XXX.."
   expect ground.ways_in(game.terrain) == [grid.spot_at(1, 0)]
   expect game.act(:enter(grid.spot_at(1, 1))) fails Refusal.no_way_in
@@ -32,7 +32,7 @@ test "a tunnel is scar by the next trip, and its way in is lost" {
 
 test "a tunnel that no sap reaches is still open on the next trip, and costs no swings" {
   var game = game_on(" ..#H")
-  expect game.play("><<") is :came_home
+  expect game.play("><<") is :came_home(0)
   expect game.play(">") is :carried_on and game.trip?.swings == 20
 }
 
@@ -41,12 +41,12 @@ test "the miner is caught on the very turn that the count gives" {
   _ = game.play("")
   expect forecast.countdowns(game.terrain, game.veins)[1] == 9
   expect game.play("........") is :carried_on
-  expect game.play(".") is :caught and game.trip is none
+  expect game.play(".") is :caught(0) and game.trip is none
 }
 
 test "the miner can step out of a cell on its last turn" {
   var game = game_on(" .H")
-  expect game.play("........<") is :came_home
+  expect game.play("........<") is :came_home(0)
 }
 
 test "stone, the heart and the edge of the world can't be dug" {
@@ -61,7 +61,7 @@ test "a pick lasts twenty swings, and a miner who's stuck can give up" {
   expect game.play(">".repeat(19)) is :carried_on
   expect game.play(">") fails Refusal.blunt_pick
   expect game.play("<") is :carried_on
-  expect game.play("g") is :gave_up and game.trips_begun == 1
+  expect game.play("g") is :gave_up(0) and game.trips_begun == 1
 }
 
 test "the miner has to be in the right place to act" {
@@ -69,4 +69,17 @@ test "the miner has to be in the right place to act" {
   expect game.act(each(Action.wait, :give_up, :step(:left))) fails Refusal.at_camp
   _ = game.play("")
   expect game.act(:enter(1)) fails Refusal.underground
+}
+
+test "amber counts once it's carried out" {
+  var game = game_on(" .**.H")
+  expect game.play(">") is :found(:nugget) and game.play(">") is :found(:nugget)
+  expect game.banked == 0
+  expect game.play("<<<") is :came_home(6) and game.banked == 6 and game.lost == 0
+}
+
+test "a sack is lost if the miner is caught or gives up" {
+  var game = game_on(" .*H")
+  expect game.play(each(">.........", ">g")) is :caught(3) | :gave_up(3)
+  expect game.banked == 0 and game.lost == 3
 }

@@ -1,11 +1,14 @@
 // Grows a new mountain from a seed.
 import random { Rng }
 import ./grid { Spot }
-import ./ground { Ground, Terrain }
+import ./ground { Amber, Ground, Terrain }
+import ./routes
 import ./veins { Veins }
 
 const way_in_count = 9
 const vein_count = 6
+const boulder_count = 9
+const heartstone_count = 3
 const peak_column = grid.width / 2
 const heart_row = grid.height - 3
 
@@ -17,6 +20,8 @@ pub fn mountain(seed: u32) -> (Terrain, Veins) {
   var hill: Terrain = raise_hill(edit rng)
   harden_crust(edit hill, edit rng)
   veins = grow_veins(edit hill, edit rng)
+  bury_boulders(edit hill, veins, edit rng)
+  bury_amber(edit hill, veins, edit rng)
   (hill, veins)
 }
 
@@ -82,4 +87,52 @@ fn step_toward(goal: Spot, spot: Spot, edit rng: Rng) -> Spot {
   sideways = grid.spot_at(column + across.sign(), row)
   upright = grid.spot_at(column, row + down.sign())
   if rng.below(across.abs() + down.abs()) < across.abs() { sideways } else { upright }
+}
+
+// A boulder is two cells of stone. It stands clear of other stone, so that it walls nothing off.
+fn bury_boulders(edit hill: Terrain, veins: Veins, edit rng: Rng) {
+  for _ in 0..boulder_count {
+    clear = grid.spots_where(spot => veins.index_at(spot) is none and is_deep_in_rock(hill, spot))
+    first = rng.choice(clear) else return
+    hill[first] = :stone
+    others = grid.neighbors(first).filter(spot => clear.has(spot))
+    if rng.choice(others) is some(second) { hill[second] = :stone }
+  }
+}
+
+// Whether this spot and the eight around it are all rock.
+fn is_deep_in_rock(hill: Terrain, spot: Spot) -> Bool {
+  (column, row) = (grid.column_of(spot), grid.row_of(spot))
+  if not (0 < column < grid.width - 1 and 0 < row < grid.height - 1) { return false }
+  [-1, 0, 1].all(down => [-1, 0, 1].all(across => {
+    hill[grid.spot_at(column + across, row + down)] is :rock
+  }))
+}
+
+// Amber is hardened sap, so most of it lies beside a vein, where a tunnel closes soonest.
+fn bury_amber(edit hill: Terrain, veins: Veins, edit rng: Rng) {
+  depths = routes.swings_to_reach(hill)
+  var sites = grid.spots_where(spot => hill[spot] is :rock and veins.index_at(spot) is none)
+  rng.shuffle(edit sites)
+
+  var heartstones = 0
+  for spot in sites {
+    depth = depths[spot] else continue
+    around = grid.neighbors(spot)
+    if depth < 2 or around.any(other => hill[other] is :amber(_)) { continue }
+
+    percent = if around.any(other => veins.index_at(other) is not none) { 45 } else { 15 }
+    if heartstones < heartstone_count and grid.steps_between(spot, veins.heart()) <= 3 {
+      hill[spot] = :amber(:heartstone)
+      heartstones += 1
+    } else if rng.below(100) < percent {
+      hill[spot] = :amber(amber_at(depth))
+    }
+  }
+}
+
+table amber_at(depth: Size) -> Amber {
+  0..=4 => :chip
+  5..=8 => :nugget
+  else  => :lump
 }

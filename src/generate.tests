@@ -1,3 +1,4 @@
+import ./game
 import ./sap
 
 test "a seed always grows the same mountain, and another seed doesn't" {
@@ -21,4 +22,13 @@ test "veins run through living ground, once through a spot, and feed most of it"
 
   fed = sap.distances(hill, veins).count(distance => distance < sap.dry)
   expect 10 * fed >= 8 * hill.count(cell => cell.is_living())
+}
+
+test "there are three heartstones, and one pick can reach any piece of amber" (seed: u32) {
+  (hill, _) = mountain(seed)
+  expect hill.count(cell => cell is :amber(:heartstone)) == 3
+  depths = routes.swings_to_reach(hill)
+  for spot in grid.spots_where(spot => hill[spot] is :amber(_)) {
+    expect depths[spot] is some(swings) and swings <= game.swings_per_trip
+  }
 }

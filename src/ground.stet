@@ -7,22 +7,36 @@ const fresh_gap = 120
 pub type Gap = Int where 1 <= it <= fresh_gap
 pub data Wound { gap: Gap = fresh_gap }
 
+pub table Amber | worth: Size | title: Str {
+  chip          | 1           | "a chip of amber"
+  nugget        | 3           | "a nugget of amber"
+  lump          | 6           | "a great lump of amber"
+  heartstone    | 15          | "a heartstone"
+}
+
 pub type Ground =
   | sky
-  | stone        // dead, and too hard to dig
-  | rock         // alive, and soft enough to dig
-  | heart        // where the veins begin
-  | open(Wound)  // dug out
-  | scar         // healed, and too tough to dig again
+  | stone         // dead, and too hard to dig
+  | rock          // alive, and soft enough to dig
+  | amber(Amber)  // rock with amber in it
+  | heart         // where the veins begin
+  | open(Wound)   // dug out
+  | scar          // healed, and too tough to dig again
 
 // The ground at every spot.
 pub type Terrain = List<Ground> where it.size == spot_count
 
 // Whether sap can seep through it.
-pub fn Ground.is_living(self) -> Bool { self is :rock | :heart | :scar }
+pub fn Ground.is_living(self) -> Bool { self is :rock | :amber(_) | :heart | :scar }
 
 // Whether a miner can walk or dig through it.
-pub fn Ground.is_passable(self) -> Bool { self is :rock | :open(_) }
+pub fn Ground.is_passable(self) -> Bool { self is :rock | :amber(_) | :open(_) }
+
+pub fn Ground.worth(self) -> Size {
+  if self is :amber(amber) { amber.worth } else { 0 }
+}
+
+pub spec fn buried_worth(terrain: Terrain) -> Int { terrain.sum(cell => cell.worth()) }
 
 pub fn touches_sky(terrain: Terrain, spot: Spot) -> Bool {
   grid.neighbors(spot).any(other => terrain[other] is :sky)

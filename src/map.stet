@@ -3,7 +3,7 @@ import extra/tui { Color, Frame, Style }
 import ./forecast
 import ./game { Game }
 import ./grid { Direction, Spot }
-import ./ground { Terrain }
+import ./ground { Amber, Terrain }
 import ./sap
 import ./veins { Veins }
 
@@ -41,6 +41,13 @@ table vein_glyphs(up: Bool, down: Bool, left: Bool, right: Bool) -> Str {
   true  | true  | false | true  => " ┣━"
   true  | true  | true  | false => "━┫ "
   true  | true  | true  | true  => "━╋━"
+}
+
+table amber_glyphs(amber: Amber) -> Str {
+  :chip       => " • "
+  :nugget     => " ◆ "
+  :lump       => "◆◆◆"
+  :heartstone => "«◆»"
 }
 
 type Tile { glyphs: Text, style: Style }
@@ -100,6 +107,7 @@ fn Scene.tile_at(self, spot: Spot) -> Tile {
     :scar => tile("╳╳╳", :rgb(214, 160, 190), scar_tissue)
     :rock if @has_vein(spot) => tile(vein_at(@veins, spot), sap_red, background)
     :rock => tile("░░░", :rgb(128, 92, 60), background)
+    :amber(amber) => tile(amber_glyphs(amber), :rgb(255, 190, 40), background)
     :open(_) => @open_tile(spot)
   }
 }

@@ -8,6 +8,7 @@ table ground_for(mark: u8) -> Ground {
   '.' or '=' => :rock
   'H'        => :heart
   'o'        => :open(ground.Wound {})
+  '*'        => :amber(:nugget)
   'X'        => :scar
   else       => :stone
 }

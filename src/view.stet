@@ -42,7 +42,9 @@ fn title_bar(state: App) {
   ui.row(() => {
     ui.label("The Mountain That Heals", style: heading)
     ui.spacer()
-    ui.label("Ways in {ground.ways_in(state.game.terrain).size}")
+    ui.label(
+      "Amber at camp {state.game.banked}   Ways in {ground.ways_in(state.game.terrain).size}"
+    )
   })
 }
 
@@ -50,7 +52,7 @@ fn camp_status(state: App) {
   ui.label("At camp. Choose a way in for trip {state.game.trips_begun + 1}.")
 }
 
-fn trip_status(trip: Trip) { ui.label("Pick {trip.swings}") }
+fn trip_status(trip: Trip) { ui.label("Pick {trip.swings}   Sack {trip.sack}") }
 
 fn camp_keys(edit state: App) {
   key_line([("←→", "choose"), ("Enter", "go in"), ("q", "quit")])
@@ -74,7 +76,8 @@ fn key_line(keys: [(Str, Str)]) {
 
 fn show_dialog(edit state: App, dialog: Dialog) {
   match dialog {
-    :give_up => ask(edit state, "Give up this trip?", "The mountain will spit you out.")
+    :give_up =>
+      ask(edit state, "Give up this trip?", "The mountain will spit you out, and keep your sack.")
   }
 }
 

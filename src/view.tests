@@ -62,3 +62,9 @@ test "a screen of any size can be drawn" (columns: u8, rows: u8) {
   var state = App.new(Game.new(1))
   _ = type_keys(edit state, enter + "g", (Int(columns), Int(rows)))
 }
+
+test "amber goes into the sack, and then to camp" {
+  var state = app_on(" .*..H")
+  expect type_keys(edit state, enter + "d").contains("Sack 3")
+  expect type_keys(edit state, "aa").contains("Amber at camp 3")
+}
