@@ -6,11 +6,21 @@ import ./healing
 import ./veins { Veins }
 
 pub const swings_per_trip = 20
+pub const props_per_trip = 3
+pub const clamps_per_trip = 2
 
 pub type Swings = Int where 0 <= it <= swings_per_trip
+pub type Props = Int where 0 <= it <= props_per_trip
+pub type Clamps = Int where 0 <= it <= clamps_per_trip
 
 // Where the miner is, and what they're carrying.
-pub data Trip { at: Spot, swings: Swings = swings_per_trip, sack: Size = 0 }
+pub data Trip {
+  at: Spot,
+  swings: Swings = swings_per_trip,
+  props: Props = props_per_trip,
+  clamps: Clamps = clamps_per_trip,
+  sack: Size = 0,
+}
 
 pub type Game {
   pub readonly terrain: Terrain,
@@ -37,7 +47,7 @@ spec fn keeps_scars(before: Terrain, after: Terrain) -> Bool {
   }
 }
 
-pub type Action = enter(Spot) | step(Direction) | wait | give_up
+pub type Action = enter(Spot) | step(Direction) | wait | prop | pinch | give_up
 
 // The three that end a trip say what its sack was worth.
 pub type Outcome = carried_on | found(Amber) | came_home(Size) | caught(Size) | gave_up(Size)
@@ -50,6 +60,10 @@ pub table Refusal | message: Str {
   scar            | "Scar. It's too tough to dig."
   heart           | "The heart is too tough to dig. You can feel it beating."
   blunt_pick      | "Your pick is blunt. Only open tunnel will get you out now."
+  no_props        | "You have no props left."
+  no_clamps       | "You have no clamps left."
+  no_vein         | "To pinch a vein, dig into it and stand on it."
+  vein_is_dry     | "This vein is already dry."
 }
 
 pub fn Game.new(seed: u32) -> Game {
@@ -87,6 +101,8 @@ pub fn Game.act(edit self, action: Action) -> Outcome {
     :enter(way) => @enter(way)
     :step(direction) => @step(direction)
     :wait => @pass_turn()
+    :prop => @prop()
+    :pinch => @pinch()
     :give_up => :gave_up(@end_trip(keeps_sack: false))
   }
 }
@@ -129,6 +145,27 @@ fn Game.advance(edit self, trip: Trip, to: Spot) -> Outcome {
   if outcome is :carried_on and cell is :amber(amber) { :found(amber) } else { outcome }
 }
 
+// A prop holds up the miner's cell, and the open ones next to it.
+fn Game.prop(edit self) -> Outcome {
+  trip = @current_trip()
+  if trip.props == 0 { fail Refusal.no_props }
+
+  @trip = Trip { ..trip, props: trip.props - 1 }
+  @terrain = ground.propped_around(@terrain, trip.at)
+  @pass_turn()
+}
+
+fn Game.pinch(edit self) -> Outcome {
+  trip = @current_trip()
+  if @veins.index_at(trip.at) is none { fail Refusal.no_vein }
+  if not @veins.working()[trip.at] { fail Refusal.vein_is_dry }
+  if trip.clamps == 0 { fail Refusal.no_clamps }
+
+  @trip = Trip { ..trip, clamps: trip.clamps - 1 }
+  @veins.pinch(trip.at)
+  @pass_turn()
+}
+
 // Lets the mountain heal for a turn, around a miner who has just acted.
 fn Game.pass_turn(edit self) -> Outcome {
   trip = @current_trip()
@@ -138,11 +175,12 @@ fn Game.pass_turn(edit self) -> Outcome {
   :carried_on
 }
 
-// Returns the sack's worth. The mountain then has all night to finish healing.
+// Returns the sack's worth. The clamps then slip, and the mountain has all night to finish healing.
 fn Game.end_trip(edit self, keeps_sack: Bool) -> Size {
   sack = @current_trip().sack
   if keeps_sack { @banked += sack } else { @lost += sack }
   @trip = none
+  @veins.release()
   @terrain = healing.settle(@terrain, @veins)
   sack
 }

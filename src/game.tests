@@ -8,6 +8,8 @@ table action_for(key: Char) -> Action {
   'v'  => :step(:down)
   '<'  => :step(:left)
   '>'  => :step(:right)
+  'p'  => :prop
+  'c'  => :pinch
   'g'  => :give_up
   else => :wait
 }
@@ -66,7 +68,7 @@ test "a pick lasts twenty swings, and a miner who's stuck can give up" {
 
 test "the miner has to be in the right place to act" {
   var game = game_on(" ..H")
-  expect game.act(each(Action.wait, :give_up, :step(:left))) fails Refusal.at_camp
+  expect game.act(each(Action.wait, :prop, :pinch, :give_up, :step(:left))) fails Refusal.at_camp
   _ = game.play("")
   expect game.act(:enter(1)) fails Refusal.underground
 }
@@ -82,4 +84,37 @@ test "a sack is lost if the miner is caught or gives up" {
   var game = game_on(" .*H")
   expect game.play(each(">.........", ">g")) is :caught(3) | :gave_up(3)
   expect game.banked == 0 and game.lost == 3
+}
+
+fn Game.counts(self) -> List<Size?> {
+  all = forecast.countdowns(@terrain, @veins)
+  grid.spots_where(spot => @terrain[spot] is :open(_)).map(spot => all[spot])
+}
+
+test "a prop adds twelve turns to the miner's cell and those next to it" {
+  var game = game_on(" ....\n#===H")
+  _ = game.play(">>><")
+  expect game.counts() == [5, 6, 7, 8]
+  _ = game.play("p")
+  expect game.counts() == [4, 17, 18, 19]
+}
+
+test "a pinch dries the tunnel beside the vein beyond it, but only until the trip ends" {
+  picture = " ...#\n#===H"
+  var game = game_on(picture)
+  _ = game.play(">>v")
+  expect game.counts().first_items(2) == [6, 7]
+  _ = game.play("c")
+  expect game.counts().first_items(2).all(count => count is some(turns) and turns > 20)
+  expect game.play("^<<<") is :came_home(0)
+  expect sketch.with_scars(picture, game.terrain) == " XXX#\n#==XH"
+}
+
+test "there are three props and two clamps for each trip" {
+  var game = game_on(" .====H\n .#####")
+  expect game.play("c") fails Refusal.no_vein
+  expect game.play("^>cc") fails Refusal.vein_is_dry
+  expect game.play(">c>c") fails Refusal.no_clamps
+  expect game.play("ppp") is :carried_on
+  expect game.play("p") fails Refusal.no_props
 }

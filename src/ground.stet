@@ -2,10 +2,14 @@
 import ./grid { Spot, spot_count }
 
 const fresh_gap = 120
+pub const prop_turns = 12
 
 // How much of an opening is still to close.
 pub type Gap = Int where 1 <= it <= fresh_gap
-pub data Wound { gap: Gap = fresh_gap }
+
+// How many more turns of healing a prop will hold off.
+pub type Support = Int where 0 <= it <= prop_turns
+pub data Wound { gap: Gap = fresh_gap, support: Support = 0 }
 
 pub table Amber | worth: Size | title: Str {
   chip          | 1           | "a chip of amber"
@@ -37,6 +41,17 @@ pub fn Ground.worth(self) -> Size {
 }
 
 pub spec fn buried_worth(terrain: Terrain) -> Int { terrain.sum(cell => cell.worth()) }
+
+// Returns the terrain with a fresh prop in each opening that's at or next to `middle`.
+pub fn propped_around(terrain: Terrain, middle: Spot) -> Terrain {
+  List.filled_by(spot_count, spot => {
+    if terrain[spot] is :open(wound) and grid.steps_between(spot, middle) <= 1 {
+      :open(Wound { ..wound, support: prop_turns })
+    } else {
+      terrain[spot]
+    }
+  })
+}
 
 pub fn touches_sky(terrain: Terrain, spot: Spot) -> Bool {
   grid.neighbors(spot).any(other => terrain[other] is :sky)

@@ -1,6 +1,6 @@
 // How the mountain knits its tunnels shut.
 import ./grid { Direction, Spot, spot_count }
-import ./ground { Ground, Terrain }
+import ./ground { Ground, Terrain, Wound }
 import ./sap { Distance, dry }
 import ./veins { Veins }
 
@@ -29,7 +29,7 @@ pub spec fn has_fed_wall(terrain: Terrain, veins: Veins, spot: Spot, steps: Int)
   }
 }
 
-// Healing only ever narrows an opening or turns it to scar.
+// Healing only ever changes an opening, which it leaves open or turns to scar.
 pub spec fn only_heals(before: Terrain, after: Terrain) -> Bool {
   every spot in 0..spot_count {
     after[spot] == before[spot] or (before[spot] is :open(_) and after[spot] is :open(_) | :scar)
@@ -62,9 +62,12 @@ pub fn knit(terrain: Terrain, veins: Veins) -> Terrain {
   })
 }
 
+// A prop takes the strain first, and only wears while the walls press on it.
 fn narrowed(cell: Ground, amount: Size) -> Ground {
   :open(wound) = cell else return cell
-  if amount >= wound.gap { :scar } else { :open(ground.Wound { gap: wound.gap - amount }) }
+  if amount == 0 { return cell }
+  if wound.support > 0 { return :open(Wound { ..wound, support: wound.support - 1 }) }
+  if amount >= wound.gap { :scar } else { :open(Wound { gap: wound.gap - amount }) }
 }
 
 // Returns the terrain once everything that can heal has healed.

@@ -3,7 +3,7 @@ import extra/tui { Color, Frame, Style }
 import ./forecast
 import ./game { Game }
 import ./grid { Direction, Spot }
-import ./ground { Amber, Terrain }
+import ./ground { Amber, Terrain, Wound }
 import ./sap
 import ./veins { Veins }
 
@@ -60,6 +60,7 @@ fn tile(glyphs: Str, color: Color, background: Color) -> Tile {
 pub type Scene {
   terrain: Terrain,
   veins: Veins,
+  is_working: List<Bool>,
   distances: sap.Distances,
   countdowns: forecast.Countdowns,
   miner: Spot?,
@@ -70,6 +71,7 @@ pub fn Scene.new(game: Game, chosen_way: Spot?) -> Scene {
   Scene {
     terrain: game.terrain,
     veins: game.veins,
+    is_working: game.veins.working(),
     distances: sap.distances(game.terrain, game.veins),
     countdowns: forecast.countdowns(game.terrain, game.veins),
     miner: game.trip?.at,
@@ -103,16 +105,23 @@ fn Scene.tile_at(self, spot: Spot) -> Tile {
     :sky => @sky_tile(spot)
     :stone => tile("███", stone_color(@terrain, spot), night)
     :heart => tile("(♥)", :rgb(255, 220, 225), :rgb(190, 30, 60))
-    :scar if @has_vein(spot) => tile(vein_at(@veins, spot), sap_red, scar_tissue)
+    :scar if @has_vein(spot) => @vein_tile(spot, scar_tissue)
     :scar => tile("╳╳╳", :rgb(214, 160, 190), scar_tissue)
-    :rock if @has_vein(spot) => tile(vein_at(@veins, spot), sap_red, background)
+    :rock if @has_vein(spot) => @vein_tile(spot, background)
     :rock => tile("░░░", :rgb(128, 92, 60), background)
     :amber(amber) => tile(amber_glyphs(amber), :rgb(255, 190, 40), background)
-    :open(_) => @open_tile(spot)
+    :open(wound) => @open_tile(spot, wound)
   }
 }
 
 fn Scene.has_vein(self, spot: Spot) -> Bool { @veins.index_at(spot) is not none }
+
+// A vein that's been pinched off is thin and gray.
+fn Scene.vein_tile(self, spot: Spot, background: Color) -> Tile {
+  glyphs = vein_at(@veins, spot)
+  if @is_working[spot] { return tile(glyphs, sap_red, background) }
+  tile(glyphs.replace("━", "╌").replace("┃", "╎"), :rgb(150, 150, 170), background)
+}
 
 // An arrow in the sky points at each way in, and the miner stands by the chosen one.
 fn Scene.sky_tile(self, spot: Spot) -> Tile {
@@ -141,16 +150,24 @@ table arrow(direction: Direction) -> Str {
 }
 
 // A mark for what's in the cell, and then its count. A count of three digits needs the mark's room.
-fn Scene.open_tile(self, spot: Spot) -> Tile {
+fn Scene.open_tile(self, spot: Spot, wound: Wound) -> Tile {
   countdown = @countdowns[spot]
   count = if countdown is some(turns) { "{turns}".pad_start(2) } else { " ∞" }
-  mark = if spot == @miner { "@" } else if @has_vein(spot) { "~" } else { " " }
+  mark = mark_for(spot == @miner, @veins.is_pinched_at(spot), wound.support > 0, @has_vein(spot))
   glyphs = if count.char_count() < cell_columns { "{mark}{count}" } else { count }
 
   // The floor is checkered, so that counts which touch don't run together.
   is_pale = (grid.column_of(spot) + grid.row_of(spot)) % 2 == 0
   background: Color = if is_pale { :rgb(24, 24, 24) } else { :rgb(0, 0, 0) }
   Tile { glyphs, style: Style { color: urgency(countdown), background, reverse: spot == @miner } }
+}
+
+table mark_for(has_miner: Bool, has_clamp: Bool, has_prop: Bool, has_vein: Bool) -> Str {
+  true | _    | _    | _    => "@"
+  _    | true | _    | _    => "×"
+  _    | _    | true | _    => "Π"
+  _    | _    | _    | true => "~"
+  _    | _    | _    | _    => " "
 }
 
 pub table urgency(turns: Size?) -> Color {

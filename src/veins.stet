@@ -2,7 +2,7 @@
 import ./grid { Spot, spot_count }
 
 // One cell of a vein. Its sap comes from the segment at the index `feeder`.
-pub data Segment { spot: Spot, feeder: Size }
+pub data Segment { spot: Spot, feeder: Size, is_pinched: Bool = false }
 
 // The first segment is the heart, which feeds itself.
 pub type Veins { pub readonly segments: List<Segment> }
@@ -34,8 +34,17 @@ pub fn Veins.joins(self, one: Spot, other: Spot) -> Bool {
   })
 }
 
+// Whether the segment at this index has an unpinched path to the heart.
+spec fn flows(segments: [Segment], index: Int) -> Bool {
+  decreases max(index, 0)
+
+  segment = segments.get(index) else return false
+  not segment.is_pinched
+    and (index == 0 or (segment.feeder < index and flows(segments, segment.feeder)))
+}
+
 pub spec fn Veins.works_at(self, spot: Spot) -> Bool {
-  any index in 0..@segments.size { @segments[index].spot == spot }
+  any index in 0..@segments.size { @segments[index].spot == spot and flows(@segments, index) }
 }
 
 // Returns, for each spot, whether a working vein runs through it.
@@ -43,7 +52,35 @@ pub fn Veins.working(self) -> List<Bool> {
   claim result.size == spot_count
   claim every spot in 0..spot_count { result[spot] == @works_at(spot) }
 
+  var is_flowing = List<Bool>()
+  for index, segment in @segments {
+    invariant is_flowing.size == index
+    invariant every earlier in 0..index { is_flowing[earlier] == flows(@segments, earlier) }
+
+    is_flowing.push(not segment.is_pinched and (index == 0 or is_flowing[segment.feeder]))
+  }
+
   var is_working = List.filled(spot_count, false)
-  for segment in @segments { is_working[segment.spot] = true }
+  for index, segment in @segments {
+    if is_flowing[index] { is_working[segment.spot] = true }
+  }
+
   is_working
+}
+
+pub fn Veins.is_pinched_at(self, spot: Spot) -> Bool {
+  @segments.any(segment => segment.spot == spot and segment.is_pinched)
+}
+
+// Stops the sap at this spot, and in every branch beyond it.
+pub fn Veins.pinch(edit self, spot: Spot) {
+  claim not @works_at(spot)
+
+  for edit segment in @segments {
+    if segment.spot == spot { segment.is_pinched = true }
+  }
+}
+
+pub fn Veins.release(edit self) {
+  for edit segment in @segments { segment.is_pinched = false }
 }

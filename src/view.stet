@@ -52,7 +52,9 @@ fn camp_status(state: App) {
   ui.label("At camp. Choose a way in for trip {state.game.trips_begun + 1}.")
 }
 
-fn trip_status(trip: Trip) { ui.label("Pick {trip.swings}   Sack {trip.sack}") }
+fn trip_status(trip: Trip) {
+  ui.label("Pick {trip.swings}   Props {trip.props}   Clamps {trip.clamps}   Sack {trip.sack}")
+}
 
 fn camp_keys(edit state: App) {
   key_line([("←→", "choose"), ("Enter", "go in"), ("q", "quit")])
@@ -60,8 +62,17 @@ fn camp_keys(edit state: App) {
 }
 
 fn trip_keys(edit state: App) {
-  key_line([("←↑↓→", "dig"), (".", "wait"), ("g", "give up"), ("q", "quit")])
+  key_line([
+    ("←↑↓→", "dig"),
+    ("p", "prop"),
+    ("c", "clamp"),
+    (".", "wait"),
+    ("g", "give up"),
+    ("q", "quit"),
+  ])
   if ui.is_pressed(:char('.')) { state.act(:wait) }
+  if ui.is_pressed(:char('p')) { state.act(:prop) }
+  if ui.is_pressed(:char('c')) { state.act(:pinch) }
   if ui.is_pressed(:char('g')) { state.dialog = :give_up }
 }
 

@@ -68,3 +68,11 @@ test "amber goes into the sack, and then to camp" {
   expect type_keys(edit state, enter + "d").contains("Sack 3")
   expect type_keys(edit state, "aa").contains("Amber at camp 3")
 }
+
+test "props and clamps show in their cells, and a pinched vein looks different" {
+  var state = app_on("###=##\n###=##\n ..==H")
+  expect type_keys(edit state, enter + "dd").contains("┃")
+  screen = type_keys(edit state, "cap")
+  expect screen.contains("Props 2   Clamps 1") and screen.contains("╎")
+  expect screen.contains("Π") and screen.contains("×")
+}
