@@ -1,4 +1,5 @@
 // The rules of play: a mountain, and the trips that a miner makes into it.
+import ./delay
 import ./generate
 import ./grid { Direction, Spot, spot_count }
 import ./ground { Amber, Terrain, Wound }
@@ -45,6 +46,17 @@ spec fn keeps_scars(before: Terrain, after: Terrain) -> Bool {
   every spot in 0..spot_count {
     if before[spot] is :scar { after[spot] is :scar }
   }
+}
+
+// For as long as the trip goes on, the mountain heals no sooner than if the miner had waited.
+spec fn is_no_worse_than_waiting(before: Game, after: Game) -> Bool {
+  after.trip is none
+    or delay.lags(
+      after.terrain,
+      after.veins,
+      healing.knit(before.terrain, before.veins),
+      before.veins,
+    )
 }
 
 pub type Action = enter(Spot) | step(Direction) | wait | prop | pinch | give_up
@@ -97,6 +109,9 @@ pub fn Game.act(edit self, action: Action) -> Outcome {
       }
   }
 
+  // No other action makes a tunnel close sooner than waiting would.
+  claim if succeeds { is_no_worse_than_waiting(old self, self) }
+
   match action {
     :enter(way) => @enter(way)
     :step(direction) => @step(direction)
@@ -127,6 +142,7 @@ fn Game.step(edit self, direction: Direction) -> Outcome {
 // Moves the miner into this spot, and digs it out if need be.
 fn Game.advance(edit self, trip: Trip, to: Spot) -> Outcome {
   require trip.sack == (@trip?.sack else 0)
+  claim if succeeds { is_no_worse_than_waiting(old self, self) }
 
   cell = @terrain[to]
   match cell {
@@ -141,21 +157,27 @@ fn Game.advance(edit self, trip: Trip, to: Spot) -> Outcome {
     }
   }
 
+  proof delay.lags_a_turn_later(@terrain, @veins, old @terrain, old @veins)
   outcome = @pass_turn()
   if outcome is :carried_on and cell is :amber(amber) { :found(amber) } else { outcome }
 }
 
 // A prop holds up the miner's cell, and the open ones next to it.
 fn Game.prop(edit self) -> Outcome {
+  claim if succeeds { is_no_worse_than_waiting(old self, self) }
+
   trip = @current_trip()
   if trip.props == 0 { fail Refusal.no_props }
 
   @trip = Trip { ..trip, props: trip.props - 1 }
   @terrain = ground.propped_around(@terrain, trip.at)
+  proof delay.lags_a_turn_later(@terrain, @veins, old @terrain, old @veins)
   @pass_turn()
 }
 
 fn Game.pinch(edit self) -> Outcome {
+  claim if succeeds { is_no_worse_than_waiting(old self, self) }
+
   trip = @current_trip()
   if @veins.index_at(trip.at) is none { fail Refusal.no_vein }
   if not @veins.working()[trip.at] { fail Refusal.vein_is_dry }
@@ -163,6 +185,7 @@ fn Game.pinch(edit self) -> Outcome {
 
   @trip = Trip { ..trip, clamps: trip.clamps - 1 }
   @veins.pinch(trip.at)
+  proof delay.lags_a_turn_later(@terrain, @veins, old @terrain, old @veins)
   @pass_turn()
 }
 

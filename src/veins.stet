@@ -75,9 +75,32 @@ pub fn Veins.is_pinched_at(self, spot: Spot) -> Bool {
 // Stops the sap at this spot, and in every branch beyond it.
 pub fn Veins.pinch(edit self, spot: Spot) {
   claim not @works_at(spot)
+  claim every other in 0..spot_count {
+    if @works_at(other) { (old self).works_at(other) }
+  }
 
   for edit segment in @segments {
     if segment.spot == spot { segment.is_pinched = true }
+  }
+
+  prove every index in 0..@segments.size {
+    if flows(@segments, index) { flows(old @segments, index) }
+  } by {
+    flowed_before(old @segments, @segments, index)
+  }
+}
+
+proof fn flowed_before(before: [Segment], after: [Segment], index: Size) {
+  require before.size == after.size
+  require every at in 0..after.size {
+    after[at].feeder == before[at].feeder and (after[at].is_pinched or not before[at].is_pinched)
+  }
+
+  claim if flows(after, index) { flows(before, index) }
+  decreases index
+
+  if after.get(index) is some(segment) and segment.feeder < index {
+    flowed_before(before, after, segment.feeder)
   }
 }
 

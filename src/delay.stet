@@ -1,0 +1,85 @@
+// A proof that more open ground, more props and less sap never make a tunnel close sooner. Nothing
+// here is built into the program.
+import ./forecast { after_waiting }
+import ./grid { Direction, Spot, spot_count }
+import ./ground { Ground, Terrain }
+import ./healing
+import ./sap
+import ./veins { Veins }
+
+spec fn is_as_open(cell: Ground, rival: Ground) -> Bool {
+  match (cell, rival) {
+    (:open(wound), :open(other)) => wound.gap >= other.gap and wound.support >= other.support
+    (:open(_), _) => rival.is_living()
+    (_, :open(_)) => false
+    else => rival.is_living() or not cell.is_living()
+  }
+}
+
+// Whether the first mountain is at least as open as the second everywhere, and no better supplied.
+pub spec fn lags(terrain: Terrain, veins: Veins, rival: Terrain, rival_veins: Veins) -> Bool {
+  every spot in 0..spot_count {
+    is_as_open(terrain[spot], rival[spot])
+      and (rival_veins.works_at(spot) or not veins.works_at(spot))
+  }
+}
+
+proof fn is_fed_no_better(
+  terrain: Terrain,
+  veins: Veins,
+  rival: Terrain,
+  rival_veins: Veins,
+  steps: Size,
+) {
+  require lags(terrain, veins, rival, rival_veins)
+  claim every spot in 0..spot_count {
+    if sap.is_fed(terrain, veins, spot, steps) { sap.is_fed(rival, rival_veins, spot, steps) }
+  }
+
+  if steps > 0 {
+    is_fed_no_better(terrain, veins, rival, rival_veins, steps - 1)
+  }
+}
+
+pub proof fn lags_a_turn_later(terrain: Terrain, veins: Veins, rival: Terrain, rival_veins: Veins) {
+  require lags(terrain, veins, rival, rival_veins)
+  claim lags(healing.knit(terrain, veins), veins, healing.knit(rival, rival_veins), rival_veins)
+
+  is_fed_no_better(terrain, veins, rival, rival_veins, 0)
+  is_fed_no_better(terrain, veins, rival, rival_veins, 1)
+  is_fed_no_better(terrain, veins, rival, rival_veins, 2)
+  is_fed_no_better(terrain, veins, rival, rival_veins, 3)
+  is_fed_no_better(terrain, veins, rival, rival_veins, 4)
+}
+
+// A mountain that lags never catches up, so none of its openings is the first to close.
+pub proof fn always_lags(
+  terrain: Terrain,
+  veins: Veins,
+  rival: Terrain,
+  rival_veins: Veins,
+  turns: Size,
+) {
+  require lags(terrain, veins, rival, rival_veins)
+  claim lags(
+    after_waiting(terrain, veins, turns),
+    veins,
+    after_waiting(rival, rival_veins, turns),
+    rival_veins,
+  )
+  claim every spot in 0..spot_count {
+    if after_waiting(rival, rival_veins, turns)[spot] is :open(_) {
+      after_waiting(terrain, veins, turns)[spot] is :open(_)
+    }
+  }
+
+  if turns > 0 {
+    always_lags(terrain, veins, rival, rival_veins, turns - 1)
+    lags_a_turn_later(
+      after_waiting(terrain, veins, turns - 1),
+      veins,
+      after_waiting(rival, rival_veins, turns - 1),
+      rival_veins,
+    )
+  }
+}
