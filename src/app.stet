@@ -10,6 +10,7 @@ pub data App {
   game: Game,
   choice: Size = 0,  // which of the ways in is chosen, while the miner is at camp
   message: Text = "",
+  warning: Text? = none,  // takes the place of the message for as long as the game can't be saved
   dialog: Dialog? = none,
 }
 

@@ -1,4 +1,5 @@
 // The rules of play: a mountain, and the trips that a miner makes into it.
+import bytes { Bytes }
 import ./delay
 import ./generate
 import ./grid { Direction, Spot, spot_count }
@@ -37,6 +38,8 @@ pub type Game {
   claim every method { keeps_scars(old @terrain, @terrain) }
   // Amber is never made up or mislaid.
   claim every method { all_amber(self) == all_amber(old self) }
+
+pub Game is Bytes { is_saved = true }
 
 spec fn all_amber(game: Game) -> Int {
   ground.buried_worth(game.terrain) + (game.trip?.sack else 0) + game.banked + game.lost

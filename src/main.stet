@@ -1,6 +1,6 @@
-// mountain
+// mountain [--save FOLDER] [--seed N]
 //
-// Plays The Mountain That Heals on the terminal.
+// Plays The Mountain That Heals on the terminal, and saves the game after every turn.
 import cli
 import io
 import screen_io { ScreenIo }
@@ -8,38 +8,88 @@ import terminal
 import extra/term_ui as ui
 import ./app { App }
 import ./game { Game }
+import ./save
 import ./view
 
 // Dig for amber inside a living mountain.
 data Options {
-  seed: u32?,  // grow the mountain from this number
+  save: cli.File?,  // keep the game in this folder
+  seed: u32?,       // if there's no saved game, grow the mountain from this number
 }
 
-Options is cli.Cli { seed as "--seed N" }
+Options is cli.Cli { save as "--save FOLDER", seed as "--seed N" }
 
 // How long the program has to finish after a signal such as SIGTERM.
 const time_to_stop = 5s
 
+type Failure { message: LogLine }
+
+// `saved` is the game that the folder holds.
+type State { app: App, saved: Game? }
+
+fn save_changes(folder: Path, edit state: State) {
+  if state.saved == state.app.game { return }
+  save.write(folder, state.app.game)
+  state.saved = state.app.game
+}
+
+// This runs before each pass of the view, so a turn is on the disk before it's on the screen. After
+// a failure, play goes on under a warning, and the next key tries again.
+fn autosave(folder: Path, edit state: State) {
+  state.app.warning = none
+  save_changes(folder, edit state) catch e { state.app.warning = "Not saved: {e.reason}" }
+}
+
 // Takes over the terminal, runs the view until it ends, and then puts the terminal back.
-fn run_on_screen(edit app: App) -> ui.Ending {
+fn run_on_screen(folder: Path, edit state: State) -> ui.Ending {
   (ending, received) = terminal.full_screen(time_to_stop, screen => with ScreenIo = screen.io() {
-    ui.run(edit app, (edit draft, edit provider) => with ui.View = edit provider {
-      view.show(edit draft)
+    options = ui.Options { uses_mouse: false, uses_alt: false }
+    ui.run(edit state, options, (edit draft, edit provider) => with ui.View = edit provider {
+      autosave(folder, edit draft)
+      view.show(edit draft.app)
     })
-  })
+  }) catch e {
+    fail Failure { message: "can't use the terminal: {e}" }
+  }
 
   // If a signal stopped the program, it exits by that signal once main has returned.
   if received is some(signal) { Signals.exit_with_signal(signal) }
   ending
 }
 
-fn main() -> u8 {
-  options = cli.read<Options>("mountain") catch e { return cli.report(e) }
-  var app = App.new(Game.new(options.seed else u32(Random.below(1_000_000))))
-  ending = run_on_screen(edit app) catch e {
-    return io.report(1, "mountain: can't use the terminal: {e}")
+fn play(options: Options) -> ui.Ending {
+  folder =
+    options.save?.path() else (save.default_folder() catch e { fail Failure { message: "{e}" } })
+  _lock = save.lock(folder) catch e {
+    if e.reason is :busy {
+      fail Failure { message: "this mountain is open in another window" }
+    }
+
+    fail Failure { message: "can't use the save folder: {e}" }
   }
 
+  saved = save.read(folder) catch e {
+    match e {
+      io.Error(problem) => fail Failure { message: "can't read the saved game: {problem}" }
+      save.Unreadable(_) => fail Failure {
+        message: "mountain.save in {folder.display()} is damaged. Move it away to start again",
+      }
+    }
+  }
+
+  current = saved else Game.new(options.seed else u32(Random.below(1_000_000)))
+  var state = State { app: App.new(current), saved }
+  ending = run_on_screen(folder, edit state)
+  as_cleanup(() => save_changes(folder, edit state)) catch e {
+    fail Failure { message: "your last turns weren't saved: {e}" }
+  }
+
+  ending
+}
+
+pub fn main() -> u8 {
+  options = cli.read<Options>("mountain") catch e { return cli.report(e) }
+  ending = play(options) catch failure { return io.report(1, "mountain: {failure.message}") }
   match ending {
     :quit => 0
     :interrupted => 130  // as a shell reports Ctrl-C

@@ -1,9 +1,11 @@
 // These tests run the real main on a fake terminal. Time is simulated, so waiting takes no time.
 import sockets { FakeSignals }
-import system { FakeEnv, FakeLog, FakeStdin, FakeStdout }
+import system { FakeDisk, FakeEnv, FakeLog, FakeStdin, FakeStdout }
 import unix { FakeTerminal }
+import ./ground
 
-with Env = FakeEnv.new(),
+with Env = FakeEnv { vars: Map(), arguments: ["--save", "saves", "--seed", "1"] },
+  Fs, Disk, FileInfo, FileControl = FakeDisk.new(),
   Log = FakeLog.new(),
   Signals = FakeSignals.new(),
   Stdin = FakeStdin { input: [], stays_open: true },
@@ -34,4 +36,39 @@ test "the terminal is put back after SIGTERM" {
 test "it says so if there's no terminal" {
   Terminal.attached = false
   expect main() == 1 and Log.lines.any(line => line.contains("can't use the terminal"))
+}
+
+test "a trip carries on where it was left, and its scars are there on a later run" {
+  run_as_written()
+  var expected = Game.new(1)
+  way = ground.ways_in(expected.terrain)[4]
+  _ = expected.act(:enter(way))
+  _ = expected.act(:prop)
+  Stdin.after(1s, "\rpq")
+  expect main() == 0 and save.read("saves") == expected
+
+  _ = expected.act(:give_up)
+  Stdin.after(1s, "gyq")
+  expect main() == 0 and save.read("saves") == expected and expected.terrain[way] is :scar
+
+  Stdin.after(1s, "q")
+  expect main() == 0 and save.read("saves") == expected
+}
+
+test "a damaged save is reported and left alone" {
+  run_as_written()
+  io.make_folders("saves")
+  io.save("saves/mountain.save", "not a mountain")
+  expect main() == 1 and Log.lines.any(line => line.contains("is damaged"))
+  expect io.read_text("saves/mountain.save") == "not a mountain"
+}
+
+test "a full disk shows a warning, and isn't a success" {
+  run_as_written()
+  io.make_folders("saves")
+  Fs.free_bytes = 0
+  Stdin.after(1s, "\r")
+  Stdin.after(2s, "q")
+  expect main() == 1 and Stdout.out.contains("saved:")
+  expect Log.lines.any(line => line.contains("weren't saved"))
 }

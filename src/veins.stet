@@ -1,4 +1,5 @@
 // The veins, which branch out from the mountain's heart like the roots of a tree.
+import bytes { Bytes }
 import ./grid { Spot, spot_count }
 
 // One cell of a vein. Its sap comes from the segment at the index `feeder`.
@@ -9,6 +10,8 @@ pub type Veins { pub readonly segments: List<Segment> }
   claim @segments.size > 0
   // Every other segment comes after its feeder, so following the feeders leads to the heart.
   claim every index in 1..@segments.size { @segments[index].feeder < index }
+
+pub Veins is Bytes
 
 pub fn Veins.new(heart: Spot) -> Veins { Veins { segments: [Segment { spot: heart, feeder: 0 }] } }
 

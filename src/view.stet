@@ -8,6 +8,7 @@ import ./ground
 import ./map { Scene }
 
 const heading = Style { color: :numbered(214), bold: true }
+const alarm = Style { color: :red, bold: true }
 const muted = Style { dim: true }
 
 table keys_for(direction: Direction) -> [Key; 3] {
@@ -24,7 +25,7 @@ pub fn show(edit state: App) {
     title_bar(state)
     ui.canvas((edit frame) => scene.draw(edit frame))
     if state.game.trip is some(trip) { trip_status(trip) } else { camp_status(state) }
-    ui.label(state.message)
+    message_line(state)
     if state.game.trip is none { camp_keys(edit state) } else { trip_keys(edit state) }
   })
 
@@ -54,6 +55,11 @@ fn camp_status(state: App) {
 
 fn trip_status(trip: Trip) {
   ui.label("Pick {trip.swings}   Props {trip.props}   Clamps {trip.clamps}   Sack {trip.sack}")
+}
+
+fn message_line(state: App) {
+  if state.warning is some(warning) { return ui.label(warning, style: alarm) }
+  ui.label(state.message)
 }
 
 fn camp_keys(edit state: App) {

@@ -1,6 +1,6 @@
 // Types into the built program, PROGRAM, on a terminal of its own, and checks what it draws.
 //
-// Keep this to starting, a key or two and quitting. Test whole screens with a ui.Session.
+// It plays twice, to see that a real disk keeps the game.
 import exec
 import net
 import settings
@@ -15,7 +15,8 @@ fn wait_for(terminal: net.Conn, edit screen: tui.Pane, text: Str) {
   }
 }
 
-fn main() {
+// Runs the program once. Each step is some keys, and the text that they should bring up.
+fn play(steps: [(Str, Str)]) {
   program = settings.program("PROGRAM") else panic("PROGRAM isn't set")
   options = exec.Start {
     input: :terminal,
@@ -23,18 +24,32 @@ fn main() {
     rows: 24,
     columns: 80,
     input_permit: exec.any_input(),
+    // The script starts in an empty folder, which stands in for the player's home.
+    inherits: false,
+    settings: [
+      exec.EnvVar { name: "HOME", value: "." },
+      exec.EnvVar { name: "TERM", value: "xterm" },
+    ],
   }
 
-  // To pass arguments, write "{program} ARG" in place of `program`.
   :started(child) = exec.start(program, options) else panic("it didn't start")
   terminal = Exec.stream(child, :input) else panic("it has no terminal")
   var screen = tui.Pane.new(80, 24, 0)
-  wait_for(terminal, edit screen, "Choose a way in")
-  terminal.add("\r".bytes)
-  wait_for(terminal, edit screen, "Pick 19")
+  wait_for(terminal, edit screen, "The Mountain That Heals")
+  for (keys, expected) in steps {
+    terminal.add(keys.bytes)
+    wait_for(terminal, edit screen, expected)
+  }
+
   terminal.add("q".bytes)
 
   // Read to the end, since it can't end while the terminal's buffer is full.
   while tasks.limit_waits(10s, () => terminal.next()) is not none {}
   if not exec.wait_for_end(child) is :exited(0) { panic("it didn't end cleanly") }
+}
+
+fn main() {
+  play([("", "for trip 1"), ("\r", "Pick 19"), ("p", "Props 2")])
+  play([("", "Props 2"), ("gy", "for trip 2")])
+  play([("", "for trip 2")])
 }

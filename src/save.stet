@@ -1,0 +1,37 @@
+// Keeps the game in a folder between runs.
+import bytes
+import io
+import settings
+import ./game { Game }
+
+// What comes back is exactly what was saved, down to every scar.
+claim every saved: Game { bytes.try_decode<Game>(bytes.encode(saved)) == saved }
+
+pub data Unreadable {}
+
+pub fn default_folder() -> Path {
+  settings.path("XDG_DATA_HOME/mountain-that-heals")
+    else settings.path("LOCALAPPDATA/mountain-that-heals")
+    else settings.path("HOME/.local/share/mountain-that-heals")
+    else fail settings.invalid("HOME", "it isn't set, so name a folder with --save")
+}
+
+// Two games in one folder would overwrite each other's scars, so this fails with :busy if another
+// has it.
+pub fn lock(folder: Path) -> io.Lock {
+  io.make_folders(folder)
+  io.lock("{folder}/", wait: 0s)
+}
+
+// Returns none if nothing has been saved yet.
+pub fn read(folder: Path) -> Game? {
+  contents = io.read("{folder}/mountain.save") catch io.Error { reason: :missing, .. } {
+    return none
+  }
+
+  bytes.try_decode<Game>(contents) else fail Unreadable {}
+}
+
+pub fn write(folder: Path, current: Game) {
+  io.save("{folder}/mountain.save", bytes.encode(current))
+}
