@@ -62,7 +62,7 @@ pub type Scene {
   veins: Veins,
   is_working: List<Bool>,
   distances: sap.Distances,
-  countdowns: forecast.Countdowns,
+  pub readonly countdowns: forecast.Countdowns,
   miner: Spot?,
   chosen_way: Spot?,
 }

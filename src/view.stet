@@ -6,6 +6,7 @@ import ./game { Trip }
 import ./grid { Direction }
 import ./ground
 import ./map { Scene }
+import ./routes { Escape }
 
 const heading = Style { color: :numbered(214), bold: true }
 const alarm = Style { color: :red, bold: true }
@@ -24,7 +25,12 @@ pub fn show(edit state: App) {
   ui.column(height: :fill, padding: (1, 0), () => {
     title_bar(state)
     ui.canvas((edit frame) => scene.draw(edit frame))
-    if state.game.trip is some(trip) { trip_status(trip) } else { camp_status(state) }
+    if state.game.trip is some(trip) {
+      trip_status(trip, routes.escape(state.game.terrain, scene.countdowns, trip.at))
+    } else {
+      camp_status(state)
+    }
+
     message_line(state)
     if state.game.trip is none { camp_keys(edit state) } else { trip_keys(edit state) }
   })
@@ -53,8 +59,22 @@ fn camp_status(state: App) {
   ui.label("At camp. Choose a way in for trip {state.game.trips_begun + 1}.")
 }
 
-fn trip_status(trip: Trip) {
-  ui.label("Pick {trip.swings}   Props {trip.props}   Clamps {trip.clamps}   Sack {trip.sack}")
+fn trip_status(trip: Trip, escape: Escape) {
+  ui.row(gap: 2, () => {
+    ui.label("Pick {trip.swings}   Props {trip.props}   Clamps {trip.clamps}   Sack {trip.sack}")
+    ui.spacer()
+    (advice, spare_turns) = describe_escape(escape)
+    ui.label("Way out: {advice}", style: Style { color: map.urgency(spare_turns), bold: true })
+  })
+}
+
+fn describe_escape(escape: Escape) -> (Text, Size?) {
+  match escape {
+    :cut_off => ("none on foot", 0)
+    :within(0) => ("leave NOW", 0)
+    :within(turns) => ("{turns.with_noun("turn", "turns")} to spare", turns)
+    :no_hurry => ("no hurry", none)
+  }
 }
 
 fn message_line(state: App) {

@@ -76,3 +76,10 @@ test "props and clamps show in their cells, and a pinched vein looks different" 
   expect screen.contains("Props 2   Clamps 1") and screen.contains("╎")
   expect screen.contains("Π") and screen.contains("×")
 }
+
+test "the status line says how long the way out will last" {
+  var state = app_on(" ...\n#H##")
+  expect type_keys(edit state, enter + "dd").contains("4 turns to spare")
+  expect type_keys(edit state, "....").contains("leave NOW")
+  expect type_keys(edit state, ".").contains("none on foot")
+}
