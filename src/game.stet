@@ -5,6 +5,7 @@ import ./generate
 import ./grid { Direction, Spot, spot_count }
 import ./ground { Amber, Terrain, Wound }
 import ./healing
+import ./lamp { Seen }
 import ./veins { Veins }
 
 pub const swings_per_trip = 20
@@ -27,6 +28,7 @@ pub data Trip {
 pub type Game {
   pub readonly terrain: Terrain,
   pub readonly veins: Veins,
+  pub readonly seen: Seen,
   pub readonly trip: Trip? = none,  // none while the miner is at camp
   pub readonly trips_begun: Size = 0,
   pub readonly banked: Size = 0,  // the worth of the amber that has reached camp
@@ -86,7 +88,9 @@ pub fn Game.new(seed: u32) -> Game {
   Game.on(terrain, veins)
 }
 
-pub fn Game.on(take terrain: Terrain, take veins: Veins) -> Game { Game { terrain, veins } }
+pub fn Game.on(take terrain: Terrain, take veins: Veins) -> Game {
+  Game { seen: lamp.by_daylight(terrain), terrain, veins }
+}
 
 // Plays one turn: the miner acts, and then the mountain heals.
 pub fn Game.act(edit self, action: Action) -> Outcome {
@@ -160,6 +164,7 @@ fn Game.advance(edit self, trip: Trip, to: Spot) -> Outcome {
     }
   }
 
+  @seen = lamp.shine(@seen, to)
   proof delay.lags_a_turn_later(@terrain, @veins, old @terrain, old @veins)
   outcome = @pass_turn()
   if outcome is :carried_on and cell is :amber(amber) { :found(amber) } else { outcome }

@@ -4,6 +4,7 @@ import ./forecast
 import ./game { Game }
 import ./grid { Direction, Spot }
 import ./ground { Amber, Terrain, Wound }
+import ./lamp { Seen }
 import ./sap
 import ./veins { Veins }
 
@@ -12,6 +13,7 @@ const snow_line = 5
 const tree_line = 12
 
 const night: Color = :rgb(14, 18, 44)
+const darkness: Color = :rgb(30, 24, 24)
 const lamplight: Color = :rgb(255, 230, 150)
 const scar_tissue: Color = :rgb(96, 62, 92)
 const sap_red: Color = :rgb(240, 70, 90)
@@ -60,6 +62,7 @@ fn tile(glyphs: Str, color: Color, background: Color) -> Tile {
 pub type Scene {
   terrain: Terrain,
   veins: Veins,
+  seen: Seen,
   is_working: List<Bool>,
   distances: sap.Distances,
   pub readonly countdowns: forecast.Countdowns,
@@ -71,6 +74,7 @@ pub fn Scene.new(game: Game, chosen_way: Spot?) -> Scene {
   Scene {
     terrain: game.terrain,
     veins: game.veins,
+    seen: game.seen,
     is_working: game.veins.working(),
     distances: sap.distances(game.terrain, game.veins),
     countdowns: forecast.countdowns(game.terrain, game.veins),
@@ -100,8 +104,11 @@ fn origin(focus: Int, size: Int, room: Int) -> Int {
 }
 
 fn Scene.tile_at(self, spot: Spot) -> Tile {
-  background = earth(@distances[spot])
+  background = if @seen[spot] { earth(@distances[spot]) } else { darkness }
   match @terrain[spot] {
+    // Veins, the heart and the heartstones glow, so they show even in the dark.
+    :stone | :rock | :amber(:chip | :nugget | :lump) if not @seen[spot] and not @has_vein(spot) =>
+      tile(" · ", :rgb(70, 60, 56), darkness)
     :sky => @sky_tile(spot)
     :stone => tile("███", stone_color(@terrain, spot), night)
     :heart => tile("(♥)", :rgb(255, 220, 225), :rgb(190, 30, 60))

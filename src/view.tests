@@ -83,3 +83,10 @@ test "the status line says how long the way out will last" {
   expect type_keys(edit state, "....").contains("leave NOW")
   expect type_keys(edit state, ".").contains("none on foot")
 }
+
+test "the lamp shows amber three steps away, and it stays on the map" {
+  var state = app_on(" ....*...H")
+  expect not type_keys(edit state, enter).contains("◆")
+  expect type_keys(edit state, "d").contains("◆")
+  expect type_keys(edit state, "aa").contains("◆") and state.game.trip is none
+}
