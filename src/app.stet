@@ -4,7 +4,7 @@ import ./grid { Direction, Spot }
 import ./ground
 
 // What's on top of the map, and has the keyboard.
-pub type Dialog = give_up
+pub type Dialog = give_up | leave_mountain
 
 pub data App {
   game: Game,
@@ -54,6 +54,7 @@ pub fn App.act(edit self, action: Action) {
 pub fn App.confirm(edit self) {
   match @dialog.take() else return {
     :give_up => @act(:give_up)
+    :leave_mountain => self = App.new(@game.next_mountain())
   }
 }
 

@@ -6,6 +6,7 @@ import ./grid { Direction, Spot, spot_count }
 import ./ground { Amber, Terrain, Wound }
 import ./healing
 import ./lamp { Seen }
+import ./routes
 import ./veins { Veins }
 
 pub const swings_per_trip = 20
@@ -26,6 +27,7 @@ pub data Trip {
 }
 
 pub type Game {
+  pub readonly seed: u32,
   pub readonly terrain: Terrain,
   pub readonly veins: Veins,
   pub readonly seen: Seen,
@@ -33,6 +35,7 @@ pub type Game {
   pub readonly trips_begun: Size = 0,
   pub readonly banked: Size = 0,  // the worth of the amber that has reached camp
   pub readonly lost: Size = 0,    // and of the amber in sacks that never did
+  pub readonly record: Size = 0,  // the most that was banked from any earlier mountain
 }
   // The miner is never inside solid ground.
   claim if @trip is some(trip) { @terrain[trip.at] is :open(_) }
@@ -85,12 +88,28 @@ pub table Refusal | message: Str {
 
 pub fn Game.new(seed: u32) -> Game {
   (terrain, veins) = generate.mountain(seed)
-  Game.on(terrain, veins)
+  Game.on(terrain, veins, seed)
 }
 
-pub fn Game.on(take terrain: Terrain, take veins: Veins) -> Game {
-  Game { seen: lamp.by_daylight(terrain), terrain, veins }
+pub fn Game.on(take terrain: Terrain, take veins: Veins, seed: u32 = 0) -> Game {
+  Game { seed, seen: lamp.by_daylight(terrain), terrain, veins }
 }
+
+// Returns a game on a mountain that has never been dug.
+pub fn Game.next_mountain(self) -> Game {
+  Game { ..Game.new(@seed +% 1), record: max(@record, @banked) }
+}
+
+// The worth of the amber that a fresh pick could still get to.
+pub fn Game.amber_in_reach(self) -> Int {
+  costs = routes.swings_to_reach(@terrain)
+  grid
+    .spots_where(spot => costs[spot] is some(swings) and swings <= swings_per_trip)
+    .sum(spot => @terrain[spot].worth())
+}
+
+// Whether the mountain has nothing more to give.
+pub fn Game.is_spent(self) -> Bool { @trip is none and @amber_in_reach() == 0 }
 
 // Plays one turn: the miner acts, and then the mountain heals.
 pub fn Game.act(edit self, action: Action) -> Outcome {

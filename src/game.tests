@@ -118,3 +118,22 @@ test "there are three props and two clamps for each trip" {
   expect game.play("ppp") is :carried_on
   expect game.play("p") fails Refusal.no_props
 }
+
+test "a mountain is spent once scars wall off the last of its amber" {
+  var game = game_on(" .*.*H")
+  expect game.amber_in_reach() == 6
+  expect game.play("><<") is :came_home(3)
+  expect game.amber_in_reach() == 0 and game.is_spent()
+}
+
+test "amber that's deeper than a pick lasts is out of reach" {
+  expect game_on(" {".".repeat(19)}**#H").amber_in_reach() == 3
+}
+
+test "the next mountain is fresh, and the best haul is remembered" {
+  var game = game_on(" .*.H")
+  _ = game.play("><<")
+  next = game.next_mountain()
+  expect next.terrain == Game.new(1).terrain and next.banked == 0 and next.trips_begun == 0
+  expect next.record == 3 and next.next_mountain().record == 3
+}

@@ -2,7 +2,7 @@
 import extra/term_ui as ui
 import extra/tui { Key, Run, Style }
 import ./app { App, Dialog }
-import ./game { Trip }
+import ./game { Game, Trip }
 import ./grid { Direction }
 import ./ground
 import ./map { Scene }
@@ -23,12 +23,12 @@ table keys_for(direction: Direction) -> [Key; 3] {
 pub fn show(edit state: App) {
   scene = Scene.new(state.game, state.chosen_way())
   ui.column(height: :fill, padding: (1, 0), () => {
-    title_bar(state)
+    title_bar(state.game)
     ui.canvas((edit frame) => scene.draw(edit frame))
     if state.game.trip is some(trip) {
       trip_status(trip, routes.escape(state.game.terrain, scene.countdowns, trip.at))
     } else {
-      camp_status(state)
+      camp_status(state.game)
     }
 
     message_line(state)
@@ -45,18 +45,42 @@ pub fn show(edit state: App) {
   if state.dialog is some(dialog) { show_dialog(edit state, dialog) }
 }
 
-fn title_bar(state: App) {
-  ui.row(() => {
+fn title_bar(current: Game) {
+  ui.row(gap: 3, () => {
     ui.label("The Mountain That Heals", style: heading)
     ui.spacer()
-    ui.label(
-      "Amber at camp {state.game.banked}   Ways in {ground.ways_in(state.game.terrain).size}"
-    )
+    ui.label("Amber at camp {current.banked}")
+    ui.label("In reach {current.amber_in_reach()}")
+    ui.label("Ways in {ground.ways_in(current.terrain).size}")
   })
 }
 
-fn camp_status(state: App) {
-  ui.label("At camp. Choose a way in for trip {state.game.trips_begun + 1}.")
+fn camp_status(current: Game) {
+  ui.row(gap: 2, () => {
+    if current.is_spent() {
+      trips = current.trips_begun.with_noun("trip", "trips")
+      ui.label(
+        "No amber is in reach. {current.banked} in {trips}: {verdict(current)}",
+        style: heading,
+      )
+    } else {
+      ui.label("At camp. Choose a way in for trip {current.trips_begun + 1}.")
+    }
+
+    ui.spacer()
+    if current.record > 0 { ui.label("Record {current.record}", style: muted) }
+  })
+}
+
+// Judges a haul by its share of all the amber that the mountain had.
+fn verdict(current: Game) -> Str {
+  missed = current.lost + current.terrain.sum(cell => cell.worth())
+  match 100 * current.banked / max(current.banked + missed, 1) {
+    0..=24 => "it barely felt you."
+    25..=49 => "an honest living."
+    50..=74 => "a master's haul."
+    else => "the stuff of legend."
+  }
 }
 
 fn trip_status(trip: Trip, escape: Escape) {
@@ -83,8 +107,9 @@ fn message_line(state: App) {
 }
 
 fn camp_keys(edit state: App) {
-  key_line([("←→", "choose"), ("Enter", "go in"), ("q", "quit")])
+  key_line([("←→", "choose"), ("Enter", "go in"), ("n", "new mountain"), ("q", "quit")])
   if ui.is_pressed(:enter) { state.go_in() }
+  if ui.is_pressed(:char('n')) { state.dialog = :leave_mountain }
 }
 
 fn trip_keys(edit state: App) {
@@ -113,6 +138,8 @@ fn key_line(keys: [(Str, Str)]) {
 
 fn show_dialog(edit state: App, dialog: Dialog) {
   match dialog {
+    :leave_mountain =>
+      ask(edit state, "Leave for a new mountain?", "You can never come back to this one.")
     :give_up =>
       ask(edit state, "Give up this trip?", "The mountain will spit you out, and keep your sack.")
   }

@@ -50,7 +50,7 @@ test "giving up needs a yes" {
   expect type_keys(edit state, enter + "g").contains("Give up this trip?")
   _ = type_keys(edit state, "dn")
   expect state.game.trip?.at == 1
-  expect type_keys(edit state, "gy").contains("At camp")
+  expect type_keys(edit state, "gy").contains("spits you out")
 }
 
 test "a small screen follows the miner" {
@@ -89,4 +89,12 @@ test "the lamp shows amber three steps away, and it stays on the map" {
   expect not type_keys(edit state, enter).contains("◆")
   expect type_keys(edit state, "d").contains("◆")
   expect type_keys(edit state, "aa").contains("◆") and state.game.trip is none
+}
+
+test "a spent mountain gives its verdict, and a new one needs a yes" {
+  var state = app_on(" .*.*H")
+  expect type_keys(edit state, enter + "daa").contains("3 in 1 trip: a master's haul.")
+  expect type_keys(edit state, enter + "adnn").contains("Ways in 0")
+  screen = type_keys(edit state, "ny")
+  expect screen.contains("Ways in 9") and screen.contains("Record 3")
 }
