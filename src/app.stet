@@ -1,7 +1,8 @@
 // The state of the interface, and what the player can do to it.
 import ./game { Action, Game, Outcome }
 import ./grid { Direction, Spot }
-import ./ground
+import ./ground { Terrain }
+import ./healing
 
 // What's on top of the map, and has the keyboard.
 pub type Dialog = give_up | leave_mountain
@@ -11,6 +12,8 @@ pub data App {
   choice: Size = 0,  // which of the ways in is chosen, while the miner is at camp
   message: Text = "",
   warning: Text? = none,  // takes the place of the message for as long as the game can't be saved
+  // After a trip, the map shows this in place of the game's terrain, until it has caught up.
+  replay: Terrain? = none,
   dialog: Dialog? = none,
 }
 
@@ -39,15 +42,24 @@ pub fn App.go_in(edit self) {
 }
 
 pub fn App.act(edit self, action: Action) {
+  before = @game.terrain
   outcome = @game.act(action) catch refusal {
     @message = refusal.message
     return
   }
 
   @message = describe(outcome)
+  @replay = if @game.trip is none { before } else { none }
   if @game.trip is none {
     @choice = min(@choice, max(ground.ways_in(@game.terrain).size - 1, 0))
   }
+}
+
+// Shows one more turn of the healing that followed the last trip.
+pub fn App.advance_replay(edit self) {
+  shown = @replay else return
+  healed = healing.knit(shown, @game.veins)
+  @replay = if healed == shown { none } else { healed }
 }
 
 // Does what the open dialog asks about.

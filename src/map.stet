@@ -1,7 +1,7 @@
 // Draws the mountain. Every kind of cell has its own glyphs, so the map reads without color too.
 import extra/tui { Color, Frame, Style }
+import ./app { App }
 import ./forecast
-import ./game { Game }
 import ./grid { Direction, Spot }
 import ./ground { Amber, Terrain, Wound }
 import ./lamp { Seen }
@@ -70,16 +70,18 @@ pub type Scene {
   chosen_way: Spot?,
 }
 
-pub fn Scene.new(game: Game, chosen_way: Spot?) -> Scene {
+pub fn Scene.new(state: App) -> Scene {
+  game = state.game
+  terrain = state.replay else game.terrain
   Scene {
-    terrain: game.terrain,
+    terrain,
     veins: game.veins,
     seen: game.seen,
     is_working: game.veins.working(),
-    distances: sap.distances(game.terrain, game.veins),
-    countdowns: forecast.countdowns(game.terrain, game.veins),
+    distances: sap.distances(terrain, game.veins),
+    countdowns: forecast.countdowns(terrain, game.veins),
     miner: game.trip?.at,
-    chosen_way,
+    chosen_way: state.chosen_way(),
   }
 }
 

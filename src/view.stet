@@ -8,6 +8,8 @@ import ./ground
 import ./map { Scene }
 import ./routes { Escape }
 
+const replay_beat = 40ms
+
 const heading = Style { color: :numbered(214), bold: true }
 const alarm = Style { color: :red, bold: true }
 const muted = Style { dim: true }
@@ -21,7 +23,7 @@ table keys_for(direction: Direction) -> [Key; 3] {
 
 // This runs again after every key, so it changes the state only inside a handler.
 pub fn show(edit state: App) {
-  scene = Scene.new(state.game, state.chosen_way())
+  scene = Scene.new(state)
   ui.column(height: :fill, padding: (1, 0), () => {
     title_bar(state.game)
     ui.canvas((edit frame) => scene.draw(edit frame))
@@ -41,6 +43,7 @@ pub fn show(edit state: App) {
     }
   }
 
+  if state.replay is not none and ui.every("replay", replay_beat) { state.advance_replay() }
   if ui.is_pressed(:char('q')) { ui.quit() }
   if state.dialog is some(dialog) { show_dialog(edit state, dialog) }
 }

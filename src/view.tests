@@ -98,3 +98,21 @@ test "a spent mountain gives its verdict, and a new one needs a yes" {
   screen = type_keys(edit state, "ny")
   expect screen.contains("Ways in 9") and screen.contains("Record 3")
 }
+
+test "after a trip, the player watches the tunnel close" {
+  var state = app_on(" ...H"), session = ui.Session.new((80, 24))
+  session.send_keys(enter + "daa")
+  expect not render(edit session, edit state).text().contains("╳")
+  for _ in 0..100 {
+    session.advance(replay_beat)
+    _ = render(edit session, edit state)
+  }
+
+  expect state.replay is none and render(edit session, edit state).text().contains("╳╳╳╳╳╳")
+}
+
+test "a trip that begins during the replay shows the real mountain" {
+  var state = app_on(" ...H\n ....")
+  screen = type_keys(edit state, enter + "daa" + enter)
+  expect screen.contains("╳╳╳╳╳╳") and screen.contains("@")
+}
