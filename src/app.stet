@@ -5,7 +5,7 @@ import ./ground { Terrain }
 import ./healing
 
 // What's on top of the map, and has the keyboard.
-pub type Dialog = give_up | leave_mountain
+pub type Dialog = help | give_up | leave_mountain
 
 pub data App {
   game: Game,
@@ -18,7 +18,13 @@ pub data App {
 }
 
 pub fn App.new(take game: Game) -> App {
-  App { game, choice: ground.ways_in(game.terrain).size / 2 }
+  message = if game.trips_begun == 0 {
+    "The mountain is asleep. Press ? to learn how to play."
+  } else {
+    ""
+  }
+
+  App { game, choice: ground.ways_in(game.terrain).size / 2, message }
 }
 
 // Returns none if the miner is underground, or there's no way in.
@@ -65,6 +71,7 @@ pub fn App.advance_replay(edit self) {
 // Does what the open dialog asks about.
 pub fn App.confirm(edit self) {
   match @dialog.take() else return {
+    :help => {}
     :give_up => @act(:give_up)
     :leave_mountain => self = App.new(@game.next_mountain())
   }

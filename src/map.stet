@@ -1,5 +1,5 @@
 // Draws the mountain. Every kind of cell has its own glyphs, so the map reads without color too.
-import extra/tui { Color, Frame, Style }
+import extra/tui { Color, Frame, Run, Style }
 import ./app { App }
 import ./forecast
 import ./grid { Direction, Spot }
@@ -16,6 +16,9 @@ const night: Color = :rgb(14, 18, 44)
 const darkness: Color = :rgb(30, 24, 24)
 const lamplight: Color = :rgb(255, 230, 150)
 const scar_tissue: Color = :rgb(96, 62, 92)
+const boulder_gray: Color = :numbered(242)
+const dry_gray: Color = :rgb(150, 150, 170)
+const signpost_green: Color = :rgb(130, 220, 140)
 const sap_red: Color = :rgb(240, 70, 90)
 
 // The ground is flushed where it's near a working vein.
@@ -52,10 +55,40 @@ table amber_glyphs(amber: Amber) -> Str {
   :heartstone => "«◆»"
 }
 
-type Tile { glyphs: Text, style: Style }
+fn tile(text: Str, color: Color, background: Color) -> Run {
+  Run { text, style: Style { color, background } }
+}
 
-fn tile(glyphs: Str, color: Color, background: Color) -> Tile {
-  Tile { glyphs, style: Style { color, background } }
+const heart_tile = tile("(♥)", :rgb(255, 220, 225), :rgb(190, 30, 60))
+const scar_tile = tile("╳╳╳", :rgb(214, 160, 190), scar_tissue)
+
+fn rock_tile(background: Color) -> Run { tile("░░░", :rgb(128, 92, 60), background) }
+
+fn amber_tile(amber: Amber, background: Color) -> Run {
+  tile(amber_glyphs(amber), :rgb(255, 190, 40), background)
+}
+
+// Returns a sample of each kind of cell, with what it means.
+pub fn legend() -> List<(Run, Text)> {
+  (soil, floor) = (earth(2), Color.black)
+  var entries: List<(Run, Text)> = [
+    (rock_tile(soil), "rock, to dig"),
+    (tile("███", boulder_gray, night), "dead stone"),
+    (scar_tile, "scar"),
+    (tile("━━━", sap_red, earth(0)), "working vein"),
+    (tile("╌╌╌", dry_gray, soil), "dry vein"),
+    (heart_tile, "the heart"),
+    (tile(" 12", urgency(12), floor), "turns left"),
+    (tile("  ∞", urgency(none), floor), "no sap: stays open"),
+    (tile("Π×~", urgency(12), floor), "prop, clamp, vein"),
+  ]
+  for amber in Amber.all {
+    entries.push((amber_tile(amber, soil), "{amber.name}: {amber.worth}"))
+  }
+
+  entries.push((tile(" ↓ ", signpost_green, night), "a way in"))
+  entries.push((tile(" @ ", :black, lamplight), "you"))
+  entries
 }
 
 // All that the map shows.
@@ -95,7 +128,7 @@ pub fn Scene.draw(self, edit frame: Frame) {
     // Part of a count would read as a smaller one.
     if column + cell_columns > frame.columns { continue }
     cell = @tile_at(spot)
-    frame.put(column, row, cell.glyphs, cell.style)
+    frame.put(column, row, cell.text, cell.style)
   }
 }
 
@@ -105,7 +138,7 @@ fn origin(focus: Int, size: Int, room: Int) -> Int {
   if size <= room { (room - size) / 2 } else { (room / 2 - focus).clamp(room - size, 0) }
 }
 
-fn Scene.tile_at(self, spot: Spot) -> Tile {
+fn Scene.tile_at(self, spot: Spot) -> Run {
   background = if @seen[spot] { earth(@distances[spot]) } else { darkness }
   match @terrain[spot] {
     // Veins, the heart and the heartstones glow, so they show even in the dark.
@@ -113,12 +146,12 @@ fn Scene.tile_at(self, spot: Spot) -> Tile {
       tile(" · ", :rgb(70, 60, 56), darkness)
     :sky => @sky_tile(spot)
     :stone => tile("███", stone_color(@terrain, spot), night)
-    :heart => tile("(♥)", :rgb(255, 220, 225), :rgb(190, 30, 60))
+    :heart => heart_tile
     :scar if @has_vein(spot) => @vein_tile(spot, scar_tissue)
-    :scar => tile("╳╳╳", :rgb(214, 160, 190), scar_tissue)
+    :scar => scar_tile
     :rock if @has_vein(spot) => @vein_tile(spot, background)
-    :rock => tile("░░░", :rgb(128, 92, 60), background)
-    :amber(amber) => tile(amber_glyphs(amber), :rgb(255, 190, 40), background)
+    :rock => rock_tile(background)
+    :amber(amber) => amber_tile(amber, background)
     :open(wound) => @open_tile(spot, wound)
   }
 }
@@ -126,14 +159,14 @@ fn Scene.tile_at(self, spot: Spot) -> Tile {
 fn Scene.has_vein(self, spot: Spot) -> Bool { @veins.index_at(spot) is not none }
 
 // A vein that's been pinched off is thin and gray.
-fn Scene.vein_tile(self, spot: Spot, background: Color) -> Tile {
+fn Scene.vein_tile(self, spot: Spot, background: Color) -> Run {
   glyphs = vein_at(@veins, spot)
   if @is_working[spot] { return tile(glyphs, sap_red, background) }
-  tile(glyphs.replace("━", "╌").replace("┃", "╎"), :rgb(150, 150, 170), background)
+  tile(glyphs.replace("━", "╌").replace("┃", "╎"), dry_gray, background)
 }
 
 // An arrow in the sky points at each way in, and the miner stands by the chosen one.
-fn Scene.sky_tile(self, spot: Spot) -> Tile {
+fn Scene.sky_tile(self, spot: Spot) -> Run {
   if @chosen_way is some(way) and doorstep(@terrain, way) == spot {
     return tile(" @ ", :black, lamplight)
   }
@@ -141,7 +174,7 @@ fn Scene.sky_tile(self, spot: Spot) -> Tile {
   for direction in [Direction.down, :left, :right] {
     way = grid.beside(spot, direction) else continue
     if not @terrain[way].is_passable() or doorstep(@terrain, way) != spot { continue }
-    return tile(arrow(direction), :rgb(130, 220, 140), night)
+    return tile(arrow(direction), signpost_green, night)
   }
 
   tile(if has_star(spot) { " . " } else { "   " }, :numbered(146), night)
@@ -159,7 +192,7 @@ table arrow(direction: Direction) -> Str {
 }
 
 // A mark for what's in the cell, and then its count. A count of three digits needs the mark's room.
-fn Scene.open_tile(self, spot: Spot, wound: Wound) -> Tile {
+fn Scene.open_tile(self, spot: Spot, wound: Wound) -> Run {
   countdown = @countdowns[spot]
   count = if countdown is some(turns) { "{turns}".pad_start(2) } else { " ∞" }
   mark = mark_for(spot == @miner, @veins.is_pinched_at(spot), wound.support > 0, @has_vein(spot))
@@ -168,7 +201,10 @@ fn Scene.open_tile(self, spot: Spot, wound: Wound) -> Tile {
   // The floor is checkered, so that counts which touch don't run together.
   is_pale = (grid.column_of(spot) + grid.row_of(spot)) % 2 == 0
   background: Color = if is_pale { :rgb(24, 24, 24) } else { :rgb(0, 0, 0) }
-  Tile { glyphs, style: Style { color: urgency(countdown), background, reverse: spot == @miner } }
+  Run {
+    text: glyphs,
+    style: Style { color: urgency(countdown), background, reverse: spot == @miner },
+  }
 }
 
 table mark_for(has_miner: Bool, has_clamp: Bool, has_prop: Bool, has_vein: Bool) -> Str {
@@ -203,7 +239,7 @@ fn vein_leads(veins: Veins, spot: Spot, direction: Direction) -> Bool {
 fn has_star(spot: Spot) -> Bool { (spot + 40).pow(3) % 499 < 40 }
 
 fn stone_color(terrain: Terrain, spot: Spot) -> Color {
-  if not ground.touches_sky(terrain, spot) { return :numbered(242) }
+  if not ground.touches_sky(terrain, spot) { return boulder_gray }
   row = grid.row_of(spot)
   :numbered(if row < snow_line { 253 } else if row < tree_line { 245 } else { 65 })
 }

@@ -5,6 +5,7 @@ import ./app { App, Dialog }
 import ./game { Game, Trip }
 import ./grid { Direction }
 import ./ground
+import ./help
 import ./map { Scene }
 import ./routes { Escape }
 
@@ -44,6 +45,7 @@ pub fn show(edit state: App) {
   }
 
   if state.replay is not none and ui.every("replay", replay_beat) { state.advance_replay() }
+  if ui.is_pressed(:char('?')) { state.dialog = :help }
   if ui.is_pressed(:char('q')) { ui.quit() }
   if state.dialog is some(dialog) { show_dialog(edit state, dialog) }
 }
@@ -110,7 +112,13 @@ fn message_line(state: App) {
 }
 
 fn camp_keys(edit state: App) {
-  key_line([("←→", "choose"), ("Enter", "go in"), ("n", "new mountain"), ("q", "quit")])
+  key_line([
+    ("←→", "choose"),
+    ("Enter", "go in"),
+    ("n", "new mountain"),
+    ("?", "help"),
+    ("q", "quit"),
+  ])
   if ui.is_pressed(:enter) { state.go_in() }
   if ui.is_pressed(:char('n')) { state.dialog = :leave_mountain }
 }
@@ -122,6 +130,7 @@ fn trip_keys(edit state: App) {
     ("c", "clamp"),
     (".", "wait"),
     ("g", "give up"),
+    ("?", "help"),
     ("q", "quit"),
   ])
   if ui.is_pressed(:char('.')) { state.act(:wait) }
@@ -141,11 +150,22 @@ fn key_line(keys: [(Str, Str)]) {
 
 fn show_dialog(edit state: App, dialog: Dialog) {
   match dialog {
+    :help => show_help(edit state)
     :leave_mountain =>
       ask(edit state, "Leave for a new mountain?", "You can never come back to this one.")
     :give_up =>
       ask(edit state, "Give up this trip?", "The mountain will spit you out, and keep your sack.")
   }
+}
+
+fn show_help(edit state: App) {
+  ui.dialog("help", "How to play", width: :fixed(78), gap: 1, () => {
+    help.show()
+    key_line([("←↑↓→, wasd or hjkl", "move"), ("Esc", "back to the game")])
+    for key in [Key.escape, :enter, :char('?'), :char('q')] {
+      if ui.is_pressed(key) { state.dialog = none }
+    }
+  })
 }
 
 fn ask(edit state: App, question: Str, consequence: Str) {

@@ -116,3 +116,11 @@ test "a trip that begins during the replay shows the real mountain" {
   screen = type_keys(edit state, enter + "daa" + enter)
   expect screen.contains("╳╳╳╳╳╳") and screen.contains("@")
 }
+
+test "the help fits on the screen, and no turn passes behind it" {
+  var state = app_on(" ...H")
+  screen = type_keys(edit state, enter + "?")
+  expect screen.contains("heartstone: 15") and screen.contains("back to the game")
+  before = state.game
+  expect not type_keys(edit state, "d.p?").contains("How to play") and state.game == before
+}
