@@ -6,11 +6,11 @@ import ./routes
 import ./veins { Veins }
 
 const way_in_count = 9
-const vein_count = 6
+const slope_vein_count = 5
 const boulder_count = 9
 const heartstone_count = 3
 const peak_column = grid.width / 2
-const heart_row = grid.height - 3
+const heart_row = grid.height - 4
 
 // The row of the skyline at each distance from the peak, before it's roughened.
 const skyline = [0, 1, 1, 2, 3, 4, 5, 6, 7, 9, 11, 14]
@@ -62,7 +62,10 @@ fn grow_veins(edit hill: Terrain, edit rng: Rng) -> Veins {
 
   // A vein that started level with the heart would run dead straight.
   slopes = ground.surface(hill).filter(spot => grid.row_of(spot) < heart_row - 1)
-  var starts = spread_over(slopes, vein_count, edit rng)
+  var starts = spread_over(slopes, slope_vein_count, edit rng)
+
+  // Without a root under each foot, the bottom rows would be a dry road to the heart.
+  for column in [3, grid.width - 4] { starts.push(grid.spot_at(column, grid.height - 1)) }
   rng.shuffle(edit starts)
   for start in starts {
     var path = List<Spot>(), spot = start
