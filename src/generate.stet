@@ -71,8 +71,10 @@ fn grow_veins(edit hill: Terrain, edit rng: Rng) -> Veins {
     var path = List<Spot>(), spot = start
     while ground.touches_sky(hill, spot) { spot = step_toward(heart, spot, edit rng) }
     while veins.index_at(spot) is none and not veins.grow(spot) {
-      path.push(spot)
-      spot = step_toward(heart, spot, edit rng)
+      // Under the peak, a sideways step can lead back into the crust.
+      next = step_toward(heart, spot, edit rng)
+      if hill[next] is :stone { continue }
+      path.push(replace(edit spot, next))
     }
 
     for earlier in reverse path {
@@ -118,6 +120,8 @@ fn bury_amber(edit hill: Terrain, veins: Veins, edit rng: Rng) {
   var sites = grid.spots_where(spot => hill[spot] is :rock and veins.index_at(spot) is none)
   rng.shuffle(edit sites)
 
+  // The sites around the heart come first, and the heartstones take the first that are free.
+  sites.sort_by(spot => max(grid.steps_between(spot, veins.heart()), 3))
   var heartstones = 0
   for spot in sites {
     depth = depths[spot] else continue
@@ -125,7 +129,7 @@ fn bury_amber(edit hill: Terrain, veins: Veins, edit rng: Rng) {
     if depth < 2 or around.any(other => hill[other] is :amber(_)) { continue }
 
     percent = if around.any(other => veins.index_at(other) is not none) { 45 } else { 15 }
-    if heartstones < heartstone_count and grid.steps_between(spot, veins.heart()) <= 3 {
+    if heartstones < heartstone_count {
       hill[spot] = :amber(:heartstone)
       heartstones += 1
     } else if rng.below(100) < percent {

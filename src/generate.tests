@@ -32,3 +32,13 @@ test "there are three heartstones, and one pick can reach any piece of amber" (s
     expect depths[spot] is some(swings) and swings <= game.swings_per_trip
   }
 }
+
+test "a vein that starts under the peak stays out of the crust" {
+  (hill, veins) = mountain(each(284, 374))
+  expect veins.segments.all(segment => hill[segment.spot].is_living())
+}
+
+test "there are three heartstones even where it's crowded around the heart" {
+  (hill, _) = mountain(each(409, 3959, 9255))
+  expect hill.count(cell => cell is :amber(:heartstone)) == 3
+}
