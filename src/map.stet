@@ -147,7 +147,7 @@ fn Scene.tile_at(self, spot: Spot) -> Run {
     :sky => @sky_tile(spot)
     :stone => tile("███", stone_color(@terrain, spot), night)
     :heart => heart_tile
-    :scar if @has_vein(spot) => @vein_tile(spot, scar_tissue)
+    :scar if @has_vein(spot) => @scarred_vein_tile(spot)
     :scar => scar_tile
     :rock if @has_vein(spot) => @vein_tile(spot, background)
     :rock => rock_tile(background)
@@ -163,6 +163,12 @@ fn Scene.vein_tile(self, spot: Spot, background: Color) -> Run {
   glyphs = vein_at(@veins, spot)
   if @is_working[spot] { return tile(glyphs, sap_red, background) }
   tile(glyphs.replace("━", "╌").replace("┃", "╎"), dry_gray, background)
+}
+
+// The scar shows on each side, or this would look like a vein that can be dug.
+fn Scene.scarred_vein_tile(self, spot: Spot) -> Run {
+  vein = @vein_tile(spot, scar_tissue)
+  Run { ..vein, text: "╳{vein.text.char_list()[1]}╳" }
 }
 
 // An arrow in the sky points at each way in, and the miner stands by the chosen one.

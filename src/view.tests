@@ -124,3 +124,10 @@ test "the help fits on the screen, and no turn passes behind it" {
   before = state.game
   expect not type_keys(edit state, "d.p?").contains("How to play") and state.game == before
 }
+
+test "a scar over a vein looks like a scar, even without color" {
+  var state = app_on(" .==H")
+  _ = type_keys(edit state, enter + "ddaaa")
+  state.replay = none
+  expect type_keys(edit state, "").contains("╳━╳(♥)")
+}
