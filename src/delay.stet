@@ -1,9 +1,8 @@
 // A proof that more open ground, more props and less sap never make a tunnel close sooner. Nothing
 // here is built into the program.
-import ./forecast { after_waiting }
 import ./grid { Direction, Spot, spot_count }
 import ./ground { Ground, Terrain }
-import ./healing
+import ./healing { after_waiting }
 import ./sap
 import ./veins { Veins }
 

@@ -1,23 +1,12 @@
 // How many turns each opening has left.
 import ./grid { spot_count }
 import ./ground { Terrain }
-import ./healing
+import ./healing { after_waiting }
 import ./veins { Veins }
 
 // For each open spot, the turn on which it closes. It's none for one that never will, and for a
 // spot that isn't open.
 pub type Countdowns = List<Size?> where it.size == spot_count
-
-// The terrain after this many turns in which nobody digs, and the supply doesn't change.
-pub spec fn after_waiting(terrain: Terrain, veins: Veins, turns: Int) -> Terrain {
-  decreases max(turns, 0)
-
-  if turns <= 0 {
-    terrain
-  } else {
-    healing.knit(after_waiting(terrain, veins, turns - 1), veins)
-  }
-}
 
 spec fn has_run_out(countdown: Size?, turns: Int) -> Bool {
   countdown is some(left) and left <= turns

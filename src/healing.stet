@@ -46,6 +46,15 @@ pub fn knit(terrain: Terrain, veins: Veins) -> Terrain {
       == (terrain[spot] is :open(_) and has_fed_wall(terrain, veins, spot, dry - 1))
   }
 
+  // So the middle of a chamber is safe until its edges have closed.
+  claim every spot in 0..spot_count {
+    if result[spot] != terrain[spot] {
+      any direction: Direction {
+        grid.beside(spot, direction) is some(wall) and terrain[wall] is not :open(_) | :sky | :stone
+      }
+    }
+  }
+
   // It heals at the pace of the wall that's nearest a vein.
   claim every spot in 0..spot_count {
     every steps in 0..dry {
@@ -64,23 +73,40 @@ pub fn knit(terrain: Terrain, veins: Veins) -> Terrain {
 
 // A prop takes the strain first, and only wears while the walls press on it.
 fn narrowed(cell: Ground, amount: Size) -> Ground {
+  claim if cell is :open(wound) and wound.support == 0 {
+    (if result is :open(rest) { rest.gap } else { 0 }) == max(wound.gap - amount, 0)
+  }
+
   :open(wound) = cell else return cell
   if amount == 0 { return cell }
   if wound.support > 0 { return :open(Wound { ..wound, support: wound.support - 1 }) }
   if amount >= wound.gap { :scar } else { :open(Wound { gap: wound.gap - amount }) }
 }
 
+// The terrain after this many turns in which nobody digs, and the supply doesn't change.
+pub spec fn after_waiting(terrain: Terrain, veins: Veins, turns: Int) -> Terrain {
+  decreases max(turns, 0)
+
+  if turns <= 0 { terrain } else { knit(after_waiting(terrain, veins, turns - 1), veins) }
+}
+
+pub spec data Night { turns: Int }
+
 // Returns the terrain once everything that can heal has healed.
 pub fn settle(terrain: Terrain, veins: Veins) -> Terrain {
   claim only_heals(terrain, result)
   claim knit(result, veins) == result
+  claim any night: Night { result == after_waiting(terrain, veins, night.turns) }
 
   var now: Terrain = copy terrain
+  spec var waited = Night { turns: 0 }
   loop {
+    invariant waited.turns >= 0 and now == after_waiting(terrain, veins, waited.turns)
     invariant only_heals(terrain, now)
 
     next = knit(now, veins)
     if next == now { return now }
     now = next
+    spec waited = Night { turns: waited.turns + 1 }
   }
 }

@@ -1,10 +1,13 @@
 // These tests play random trips on real mountains, and compare what the player is told with what
 // then happens.
 import random
+import extra/tui { Frame }
+import ./app { App }
 import ./forecast
 import ./game { Action, Game }
 import ./grid { Direction }
 import ./ground
+import ./map { Scene }
 import ./routes
 
 // Returns a game part way through a trip. Random steps would soon walk out, so these never do.
@@ -74,6 +77,43 @@ test "the miner can wait for just as many turns as the way out has to spare" (
     :within(spare) => {
       expect wait_for(edit current, spare) and can_walk_out(current)
       expect not (wait_for(edit current, 1) and can_walk_out(current))
+    }
+  }
+}
+
+// Reads the count of each open cell off the drawn map. It's none for one that shows ∞.
+fn counts_on_screen(current: Game) -> Map<grid.Spot, Int?> {
+  var frame = Frame.new((3 * grid.width, grid.height))
+  Scene.new(App.new(current)).draw(edit frame)
+  text = frame.text()
+  rows = text.lines().map(line => line.pad_end(3 * grid.width).char_list())
+  Map.of(grid.spots_where(spot => current.terrain[spot] is :open(_)), spot => {
+    glyphs = rows[grid.row_of(spot)][3 * grid.column_of(spot)..][..3]
+    digits = glyphs.filter(glyph => glyph.is_digit()).map(glyph => "{glyph}").join("")
+    expect glyphs.has('∞') == digits.is_empty()
+    (spot, digits.to_int())
+  })
+}
+
+test "each count on the screen falls by one a turn, and its cell closes after 1" (
+  seed: u32,
+  turns: u8,
+) {
+  var current = wander(seed, Int(turns))
+  miner = current.trip?.at else panic("wander ended at camp")
+  for _ in 0..40 {
+    before = counts_on_screen(current)
+    is_caught = current.act(:wait) is :caught(_)
+    expect is_caught == (before[miner] == 1)
+    if is_caught { return }
+
+    after = counts_on_screen(current)
+    for spot, count in before {
+      if count == 1 {
+        expect current.terrain[spot] is :scar
+      } else {
+        expect after[spot] == count.map(left => left - 1)
+      }
     }
   }
 }

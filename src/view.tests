@@ -131,3 +131,19 @@ test "a scar over a vein looks like a scar, even without color" {
   state.replay = none
   expect type_keys(edit state, "").contains("╳━╳(♥)")
 }
+
+test "no keys leave the miner at camp without a way in chosen, while there is one" (
+  seed: u32,
+  choices: List<u8>,
+) {
+  var state = App.new(Game.new(seed)), session = ui.Session.new((80, 24))
+  _ = render(edit session, edit state)
+  for choice in choices.first_items(100) {
+    events = session.active_events()
+    session.send_event(events[choice % events.size])
+    _ = render(edit session, edit state)
+    if state.game.trip is none and not ground.ways_in(state.game.terrain).is_empty() {
+      expect state.chosen_way() is not none
+    }
+  }
+}
