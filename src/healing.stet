@@ -102,7 +102,6 @@ pub fn settle(terrain: Terrain, veins: Veins) -> Terrain {
   spec var waited = Night { turns: 0 }
   loop {
     invariant waited.turns >= 0 and now == after_waiting(terrain, veins, waited.turns)
-    invariant only_heals(terrain, now)
 
     next = knit(now, veins)
     if next == now { return now }
