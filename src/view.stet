@@ -11,6 +11,9 @@ import ./routes { Escape }
 
 const replay_beat = 40ms
 
+// On a narrower screen, the title is left out and the figures take two lines.
+const roomy_columns = 76
+
 const heading = Style { color: :numbered(214), bold: true }
 const alarm = Style { color: :red, bold: true }
 const muted = Style { dim: true }
@@ -51,13 +54,16 @@ pub fn show(edit state: App) {
 }
 
 fn title_bar(current: Game) {
-  ui.row(gap: 3, () => {
-    ui.label("The Mountain That Heals", style: heading)
-    ui.spacer()
+  ui.with_size(height: :fixed(1), (columns, _) => ui.row(gap: 3, () => {
+    if columns >= roomy_columns {
+      ui.label("The Mountain That Heals", style: heading)
+      ui.spacer()
+    }
+
     ui.label("Amber at camp {current.banked}")
     ui.label("In reach {current.amber_in_reach()}")
     ui.label("Ways in {ground.ways_in(current.terrain).size}")
-  })
+  }))
 }
 
 fn camp_status(current: Game) {
@@ -89,12 +95,19 @@ fn verdict(current: Game) -> Str {
 }
 
 fn trip_status(trip: Trip, escape: Escape) {
-  ui.row(gap: 2, () => {
-    ui.label("Pick {trip.swings}   Props {trip.props}   Clamps {trip.clamps}   Sack {trip.sack}")
-    ui.spacer()
-    (advice, spare_turns) = describe_escape(escape)
-    ui.label("Way out: {advice}", style: Style { color: map.urgency(spare_turns), bold: true })
+  ui.with_size(height: :fit, (columns, _) => {
+    if columns < roomy_columns { return ui.column(() => trip_figures(trip, escape)) }
+    ui.row(() => trip_figures(trip, escape))
   })
+}
+
+fn trip_figures(trip: Trip, escape: Escape) {
+  ui.label(
+    "Pick {trip.swings}   Props {trip.props}   Clamps {trip.clamps}   Sack {trip.sack}",
+    width: :fill,
+  )
+  (advice, spare_turns) = describe_escape(escape)
+  ui.label("Way out: {advice}", style: Style { color: map.urgency(spare_turns), bold: true })
 }
 
 fn describe_escape(escape: Escape) -> (Text, Size?) {

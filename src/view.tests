@@ -147,3 +147,9 @@ test "no keys leave the miner at camp without a way in chosen, while there is on
     }
   }
 }
+
+test "a narrow screen still shows every figure" {
+  var state = app_on(" .H")
+  screen = type_keys(edit state, enter, (46, 14))
+  expect ["Ways in 1", "Sack 0", "8 turns to spare"].all(figure => screen.contains(figure))
+}
