@@ -9,6 +9,7 @@ import ./grid { Direction }
 import ./ground
 import ./map { Scene }
 import ./routes
+import ./sketch
 
 // Returns a game part way through a trip. Random steps would soon walk out, so these never do.
 fn wander(seed: u32, turns: Int) -> Game {
@@ -64,12 +65,8 @@ fn wait_for(edit current: Game, turns: Int) -> Bool {
   true
 }
 
-test "the miner can wait for just as many turns as the way out has to spare" (
-  seed: u32,
-  turns: u8,
-) {
-  var current = wander(seed, Int(turns))
-  trip = current.trip else panic("wander ended at camp")
+fn check_way_out(take current: Game) {
+  trip = current.trip else panic("the miner is at camp")
   countdowns = forecast.countdowns(current.terrain, current.veins)
   match routes.escape(current.terrain, countdowns, trip.at) {
     :cut_off => expect not can_walk_out(current)
@@ -79,6 +76,21 @@ test "the miner can wait for just as many turns as the way out has to spare" (
       expect not (wait_for(edit current, 1) and can_walk_out(current))
     }
   }
+}
+
+test "the miner can wait for just as many turns as the way out has to spare" (
+  seed: u32,
+  turns: u8,
+) {
+  check_way_out(wander(seed, Int(turns)))
+}
+
+// Random trips hardly ever find one of these.
+test "there's no hurry to leave a dry tunnel" {
+  var current = Game.on(sketch.terrain(" ..#H"), sketch.veins_of(" ..#H"))
+  _ = current.act(:enter(1))
+  _ = current.act(:step(:right))
+  check_way_out(current)
 }
 
 // Reads the count of each open cell off the drawn map. It's none for one that shows ∞.
