@@ -50,6 +50,31 @@ pub spec fn Veins.works_at(self, spot: Spot) -> Bool {
   any index in 0..@segments.size { @segments[index].spot == spot and flows(@segments, index) }
 }
 
+// Whether the path from the heart to the segment at this index includes the spot.
+spec fn comes_through(segments: [Segment], index: Int, spot: Spot) -> Bool {
+  decreases max(index, 0)
+
+  segment = segments.get(index) else return false
+  segment.spot == spot or (segment.feeder < index and comes_through(segments, segment.feeder, spot))
+}
+
+// Whether sap gets from the heart to `spot` without passing through `avoided`.
+pub spec fn Veins.works_without(self, spot: Spot, avoided: Spot) -> Bool {
+  any index in 0..@segments.size {
+    @segments[index].spot == spot
+      and flows(@segments, index)
+      and not comes_through(@segments, index, avoided)
+  }
+}
+
+// Whether these are the veins of `before`, with one more clamp, at this spot.
+pub spec fn Veins.adds_clamp(self, before: Veins, spot: Spot) -> Bool {
+  @segments.size == before.segments.size and every index, segment in before.segments {
+    @segments[index]
+      == Segment { ..segment, is_pinched: segment.is_pinched or segment.spot == spot }
+  }
+}
+
 // Returns, for each spot, whether a working vein runs through it.
 pub fn Veins.working(self) -> List<Bool> {
   claim result.size == spot_count
@@ -77,33 +102,35 @@ pub fn Veins.is_pinched_at(self, spot: Spot) -> Bool {
 
 // Stops the sap at this spot, and in every branch beyond it.
 pub fn Veins.pinch(edit self, spot: Spot) {
+  claim @adds_clamp(old self, spot)
   claim not @works_at(spot)
   claim every other in 0..spot_count {
     if @works_at(other) { (old self).works_at(other) }
   }
+
+  // A vein dries if its sap came through this spot, and every other one goes on working.
+  claim every other in 0..spot_count { @works_at(other) == (old self).works_without(other, spot) }
 
   for edit segment in @segments {
     if segment.spot == spot { segment.is_pinched = true }
   }
 
   prove every index in 0..@segments.size {
-    if flows(@segments, index) { flows(old @segments, index) }
+    flows(@segments, index)
+      == (flows(old @segments, index) and not comes_through(old @segments, index, spot))
   } by {
-    flowed_before(old @segments, @segments, index)
+    dries_only_beyond(old self, self, spot, index)
   }
 }
 
-proof fn flowed_before(before: [Segment], after: [Segment], index: Size) {
-  require before.size == after.size
-  require every at in 0..after.size {
-    after[at].feeder == before[at].feeder and (after[at].is_pinched or not before[at].is_pinched)
-  }
-
-  claim if flows(after, index) { flows(before, index) }
+proof fn dries_only_beyond(before: Veins, after: Veins, spot: Spot, index: Size) {
+  require after.adds_clamp(before, spot) and index < before.segments.size
+  claim flows(after.segments, index)
+    == (flows(before.segments, index) and not comes_through(before.segments, index, spot))
   decreases index
 
-  if after.get(index) is some(segment) and segment.feeder < index {
-    flowed_before(before, after, segment.feeder)
+  if index > 0 {
+    dries_only_beyond(before, after, spot, before.segments[index].feeder)
   }
 }
 

@@ -13,3 +13,25 @@ test "a pinch stops every branch beyond it, and no other, until it's released" {
   veins.release()
   expect veins == whole and working_spots(veins) == [0, 1, 2, 3, 4, grid.spot_at(3, 1)]
 }
+
+test "a pinch leaves the vein working on the heart's side, whichever side that is" {
+  cross = "##=##\n##=##\n==H==\n##=##\n##=##"
+  whole = working_spots(sketch.veins_of(cross))
+  heart = grid.spot_at(2, 2)
+  direction = each(grid.Direction.all)
+  inner = grid.beside(heart, direction) else panic("the cross has four arms")
+  tip = grid.beside(inner, direction) else panic("each arm has two cells")
+
+  var veins = sketch.veins_of(cross)
+  veins.pinch(tip)
+  expect working_spots(veins) == whole.filter(spot => spot != tip)
+  veins.pinch(inner)
+  expect working_spots(veins) == whole.filter(spot => spot != tip and spot != inner)
+}
+
+test "a pinch spares another branch that runs alongside" {
+  var veins = sketch.veins_of("H==")
+  for column in 0..3 { _ = veins.grow(grid.spot_at(column, 1)) }
+  veins.pinch(grid.spot_at(1, 1))
+  expect working_spots(veins) == [0, 1, 2, grid.spot_at(0, 1), grid.spot_at(2, 1)]
+}
