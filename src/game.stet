@@ -43,6 +43,10 @@ pub type Game {
   claim every method { keeps_scars(old @terrain, @terrain) }
   // Amber is never made up or mislaid.
   claim every method { all_amber(self) == all_amber(old self) }
+  // However a trip ends, the night follows.
+  claim every method {
+    if old @trip is not none and @trip is none { is_morning_after(old self, self) }
+  }
 
 pub Game is Bytes { is_saved = true }
 
@@ -54,6 +58,12 @@ spec fn keeps_scars(before: Terrain, after: Terrain) -> Bool {
   every spot in 0..spot_count {
     if before[spot] is :scar { after[spot] is :scar }
   }
+}
+
+// The clamps have slipped, and then everything that can heal has healed.
+spec fn is_morning_after(evening: Game, morning: Game) -> Bool {
+  morning.veins.is_release_of(evening.veins)
+    and healing.has_settled(evening.terrain, morning.veins, morning.terrain)
 }
 
 // For as long as the trip goes on, the mountain heals no sooner than if the miner had waited.

@@ -110,6 +110,21 @@ test "a pinch dries the tunnel beside the vein beyond it, but only until the tri
   expect sketch.with_scars(picture, game.terrain) == " XXX#\n#==XH"
 }
 
+test "the clamps slip and the tunnel heals, whether the miner walks out, gives up or is caught" {
+  picture = " ======H"
+  var game = game_on(picture)
+  _ = game.play(">>>>>c")
+  expect game.counts() == [none, 103, 67, 40, 22, 8]  // Sap still seeps from the heart.
+
+  (keys, ending) = each(
+    ("<<<<<<", Outcome.came_home(0)),
+    ("g", Outcome.gave_up(0)),
+    ("........", Outcome.caught(0)),
+  )
+  expect game.play(keys) == ending and game.veins == sketch.veins_of(picture)
+  expect sketch.with_scars(picture, game.terrain) == " XXXXXXH"
+}
+
 test "there are three props and two clamps for each trip" {
   var game = game_on(" .====H\n .#####")
   expect game.play("c") fails Refusal.no_vein

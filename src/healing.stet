@@ -92,11 +92,19 @@ pub spec fn after_waiting(terrain: Terrain, veins: Veins, turns: Int) -> Terrain
 
 pub spec data Night { turns: Int }
 
+// Whether waiting leads from `before` to `after`, in which no opening has a wall that sap reaches.
+pub spec fn has_settled(before: Terrain, veins: Veins, after: Terrain) -> Bool {
+  (any night: Night { after == after_waiting(before, veins, night.turns) })
+    and every spot in 0..spot_count {
+      if after[spot] is :open(_) { not has_fed_wall(after, veins, spot, dry - 1) }
+    }
+}
+
 // Returns the terrain once everything that can heal has healed.
 pub fn settle(terrain: Terrain, veins: Veins) -> Terrain {
   claim only_heals(terrain, result)
   claim knit(result, veins) == result
-  claim any night: Night { result == after_waiting(terrain, veins, night.turns) }
+  claim has_settled(terrain, veins, result)
 
   var now: Terrain = copy terrain
   spec var waited = Night { turns: 0 }

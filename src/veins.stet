@@ -134,6 +134,30 @@ proof fn dries_only_beyond(before: Veins, after: Veins, spot: Spot, index: Size)
   }
 }
 
+// Whether these are the veins of `before`, with every clamp taken off.
+pub spec fn Veins.is_release_of(self, before: Veins) -> Bool {
+  @segments.size == before.segments.size and every index, segment in before.segments {
+    @segments[index] == Segment { ..segment, is_pinched: false }
+  }
+}
+
 pub fn Veins.release(edit self) {
+  claim @is_release_of(old self)
+
+  // With no clamps on, sap gets to every cell of every vein.
+  claim every segment in @segments { @works_at(segment.spot) }
+
   for edit segment in @segments { segment.is_pinched = false }
+
+  prove every index in 0..@segments.size { flows(@segments, index) } by {
+    flows_without_clamps(self, index)
+  }
+}
+
+proof fn flows_without_clamps(veins: Veins, index: Size) {
+  require index < veins.segments.size and every segment in veins.segments { not segment.is_pinched }
+  claim flows(veins.segments, index)
+  decreases index
+
+  if index > 0 { flows_without_clamps(veins, veins.segments[index].feeder) }
 }
