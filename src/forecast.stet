@@ -24,6 +24,8 @@ pub fn countdowns(terrain: Terrain, veins: Veins) -> Countdowns {
     }
   }
 
+  claim terminates
+
   var closings: Countdowns = List<Size?>.filled(spot_count, none)
   var now: Terrain = copy terrain, turn: Size = 0
   loop {
@@ -41,6 +43,8 @@ pub fn countdowns(terrain: Terrain, veins: Veins) -> Countdowns {
       }
     }
 
+    decreases healing.left_to_heal(now)
+
     next = healing.knit(now, veins)
     if next == now {
       prove every turns: Size {
@@ -52,6 +56,7 @@ pub fn countdowns(terrain: Terrain, veins: Veins) -> Countdowns {
       return closings
     }
 
+    proof healing.makes_progress(now, veins)
     turn += 1
     closings = List.filled_by(spot_count, spot => {
       if now[spot] is :open(_) and next[spot] is :scar { turn } else { closings[spot] }

@@ -90,6 +90,20 @@ pub spec fn after_waiting(terrain: Terrain, veins: Veins, turns: Int) -> Terrain
   if turns <= 0 { terrain } else { knit(after_waiting(terrain, veins, turns - 1), veins) }
 }
 
+spec fn left_in(cell: Ground) -> Int {
+  if cell is :open(wound) { wound.gap + wound.support } else { 0 }
+}
+
+// All the gaps and props that healing has still to get through.
+pub spec fn left_to_heal(terrain: Terrain) -> Int { terrain.sum(cell => left_in(cell)) }
+
+// A turn that changes anything leaves less to heal, so healing can't go on for ever.
+pub proof fn makes_progress(terrain: Terrain, veins: Veins) {
+  claim if knit(terrain, veins) != terrain {
+    0 <= left_to_heal(knit(terrain, veins)) < left_to_heal(terrain)
+  }
+}
+
 pub spec data Night { turns: Int }
 
 // Whether waiting leads from `before` to `after`, in which no opening has a wall that sap reaches.
@@ -105,14 +119,17 @@ pub fn settle(terrain: Terrain, veins: Veins) -> Terrain {
   claim only_heals(terrain, result)
   claim knit(result, veins) == result
   claim has_settled(terrain, veins, result)
+  claim terminates
 
   var now: Terrain = copy terrain
   spec var waited = Night { turns: 0 }
   loop {
     invariant waited.turns >= 0 and now == after_waiting(terrain, veins, waited.turns)
+    decreases left_to_heal(now)
 
     next = knit(now, veins)
     if next == now { return now }
+    proof makes_progress(now, veins)
     now = next
     spec waited = Night { turns: waited.turns + 1 }
   }
