@@ -1,5 +1,5 @@
 // How many turns each opening has left.
-import ./grid { spot_count }
+import ./grid { Spot, spot_count }
 import ./ground { Terrain }
 import ./healing { after_waiting }
 import ./veins { Veins }
@@ -10,6 +10,11 @@ pub type Countdowns = List<Size?> where it.size == spot_count
 
 spec fn has_run_out(countdown: Size?, turns: Int) -> Bool {
   countdown is some(left) and left <= turns
+}
+
+// Whether this spot is an opening that the next turn will close.
+pub spec fn is_last_turn(terrain: Terrain, veins: Veins, spot: Spot) -> Bool {
+  terrain[spot] is :open(_) and healing.knit(terrain, veins)[spot] is :scar
 }
 
 // A wall that closes passes sap on to the next cell, so no formula for one cell would be right.
@@ -24,6 +29,12 @@ pub fn countdowns(terrain: Terrain, veins: Veins) -> Countdowns {
     }
   }
 
+  // Only an opening has a count, and it's 1 on the opening's last turn and on no other.
+  claim every spot in 0..spot_count {
+    if result[spot] is some(left) { terrain[spot] is :open(_) and left >= 1 }
+  }
+
+  claim every spot in 0..spot_count { (result[spot] == 1) == is_last_turn(terrain, veins, spot) }
   claim terminates
 
   var closings: Countdowns = List<Size?>.filled(spot_count, none)

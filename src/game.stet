@@ -7,6 +7,7 @@ import ./ground { Amber, Terrain, Wound }
 import ./healing
 import ./lamp { Seen }
 import ./routes
+import ./rules
 import ./veins { Veins }
 
 pub const swings_per_trip = 20
@@ -147,6 +148,24 @@ pub fn Game.act(edit self, action: Action) -> Outcome {
 
   // No other action makes a tunnel close sooner than waiting would.
   claim if succeeds { is_no_worse_than_waiting(old self, self) }
+
+  // The miner is only ever caught in a cell whose count has run out, and a prop always saves them.
+  claim if succeeds and result is :caught(_) {
+    rules.is_too_late(old self, action) and action is not :prop
+  }
+
+  // Without a prop or a clamp, nobody outstays a count.
+  claim if succeeds and action is not :prop | :pinch and rules.is_too_late(old self, action) {
+    result is :caught(_)
+  }
+
+  // Otherwise a trip ends only when the miner walks out or gives up.
+  claim if succeeds {
+    (result is :gave_up(_)) == (action is :give_up)
+      and (result is :came_home(_))
+        == (rules.destination(old self, action) is some(to) and old @terrain[to] is :sky)
+      and (@trip is none) == (result is :came_home(_) | :caught(_) | :gave_up(_))
+  }
 
   match action {
     :enter(way) => @enter(way)

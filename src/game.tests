@@ -51,6 +51,38 @@ test "the miner can step out of a cell on its last turn" {
   expect game.play("........<") is :came_home(0)
 }
 
+test "a miner can step into a cell that shows 2, and is caught in one that shows 1" {
+  var game = game_on(" ..\n#H#")
+  _ = game.play(">......")
+  expect game.counts()[0] == 2
+  var prompt = copy game
+  expect prompt.play("<<") is :came_home(0)
+  expect game.play(".<") is :caught(0)
+}
+
+test "a prop on a cell's last turn saves the miner" {
+  var game = game_on(" .H")
+  expect game.play("........p") is :carried_on and game.counts() == [12]
+}
+
+test "a clamp on a cell's last turn saves the miner only if it dries the walls" {
+  var fed_by_heart = game_on(" =H")
+  expect fed_by_heart.play("........c") is :caught(0)
+
+  // The prop keeps the heart's side open, so the only wall is beyond the clamp.
+  var fed_from_beyond = game_on(" ===\n#H##")
+  _ = fed_from_beyond.play("p>........")
+  expect fed_from_beyond.counts()[1] == 1 and fed_from_beyond.play("c") is :carried_on
+}
+
+test "digging any kind of amber puts it in the sack, and the trip goes on" {
+  amber = each(Amber.all)
+  var terrain: Terrain = sketch.terrain(" ...H")
+  terrain[2] = :amber(amber)
+  var game = Game.on(terrain, sketch.veins_of(" ...H"))
+  expect game.play(">") == :found(amber) and game.play("<<") == :came_home(amber.worth)
+}
+
 test "stone, the heart and the edge of the world can't be dug" {
   var game = game_on(" .H")
   expect game.play(">") fails Refusal.heart
