@@ -134,6 +134,18 @@ pub fn Game.act(edit self, action: Action) -> Outcome {
     @banked == old @banked
   }
 
+  // A sack is lost if the miner is caught or gives up, and in no other way.
+  claim if succeeds and result is :caught(sack) | :gave_up(sack) {
+    sack == (old @trip?.sack else 0) and @lost == old @lost + sack
+  } else {
+    @lost == old @lost
+  }
+
+  // While the trip goes on, each action takes one turn and does only what it's for.
+  claim if succeeds and @trip is some(trip) {
+    rules.is_one_turn(old self, action, self) and rules.is_paid_for(old self, action, trip)
+  }
+
   // Waiting is just what the countdowns forecast.
   claim if action is :wait and old @trip is some(trip) {
     succeeds

@@ -19,14 +19,30 @@ pub fn spot_at(column: Int, row: Int) -> Spot {
   row * width + column
 }
 
+spec fn spot_on_grid(column: Int, row: Int) -> Spot? {
+  if 0 <= column < width and 0 <= row < height { spot_at(column, row) } else { none }
+}
+
 // Returns the next spot in this direction, or none at the edge of the grid.
 pub fn beside(spot: Spot, direction: Direction) -> Spot? {
+  // A step never wraps round to the other side of the grid.
+  claim result == match direction {
+    :up => spot_on_grid(column_of(spot), row_of(spot) - 1)
+    :down => spot_on_grid(column_of(spot), row_of(spot) + 1)
+    :left => spot_on_grid(column_of(spot) - 1, row_of(spot))
+    :right => spot_on_grid(column_of(spot) + 1, row_of(spot))
+  }
+
   match direction {
     :up => if spot >= width { spot - width } else { none }
     :down => if spot < spot_count - width { spot + width } else { none }
     :left => if column_of(spot) > 0 { spot - 1 } else { none }
     :right => if column_of(spot) < width - 1 { spot + 1 } else { none }
   }
+}
+
+pub spec fn is_beside(spot: Spot, other: Spot) -> Bool {
+  any direction: Direction { beside(spot, direction) == other }
 }
 
 pub fn neighbors(spot: Spot) -> List<Spot> {

@@ -44,6 +44,14 @@ pub spec fn buried_worth(terrain: Terrain) -> Int { terrain.sum(cell => cell.wor
 
 // Returns the terrain with a fresh prop in each opening that's at or next to `middle`.
 pub fn propped_around(terrain: Terrain, middle: Spot) -> Terrain {
+  claim every spot in 0..spot_count {
+    if terrain[spot] is :open(wound) and (spot == middle or grid.is_beside(middle, spot)) {
+      result[spot] is :open(propped) and propped.gap == wound.gap and propped.support == prop_turns
+    } else {
+      result[spot] == terrain[spot]
+    }
+  }
+
   List.filled_by(spot_count, spot => {
     if terrain[spot] is :open(wound) and grid.steps_between(spot, middle) <= 1 {
       :open(Wound { ..wound, support: prop_turns })

@@ -2,8 +2,10 @@
 // they mustn't call the code in game.stet, which they judge. Nothing here is built into the
 // program.
 import ./forecast
-import ./game { Action, Game }
-import ./grid { Spot }
+import ./game { Action, Game, Trip }
+import ./grid { Spot, spot_count }
+import ./ground { Terrain, Wound }
+import ./healing
 
 // The cell that the miner means to be in when the turn ends.
 pub spec fn destination(game: Game, action: Action) -> Spot? {
@@ -18,4 +20,37 @@ pub spec fn destination(game: Game, action: Action) -> Spot? {
 // Whether the count in the cell that the miner means to be in is down to 1.
 pub spec fn is_too_late(game: Game, action: Action) -> Bool {
   destination(game, action) is some(to) and forecast.is_last_turn(game.terrain, game.veins, to)
+}
+
+// The trip that the action belongs to. One that's about to begin has a full set of tools.
+spec fn trip_of(game: Game, action: Action) -> Trip? {
+  if action is :enter(way) { Trip { at: way } } else { game.trip }
+}
+
+// The terrain once the miner has acted, and before the mountain heals.
+spec fn worked(terrain: Terrain, action: Action, at: Spot) -> Terrain {
+  if action is :prop { return ground.propped_around(terrain, at) }
+  if terrain[at] is :open(_) { terrain } else { terrain.with_item_at(at, :open(Wound {})) }
+}
+
+// Whether the action did its work and nothing else, and then the mountain healed for one turn.
+pub spec fn is_one_turn(before: Game, action: Action, after: Game) -> Bool {
+  after.trip is some(trip)
+    and destination(before, action) == trip.at
+    and after.terrain == healing.knit(worked(before.terrain, action, trip.at), after.veins)
+    and if action is :pinch {
+      after.veins.adds_clamp(before.veins, trip.at)
+    } else {
+      after.veins == before.veins
+    }
+}
+
+// Whether the action used up just the tool that it needs, and any amber that it dug is in the sack.
+pub spec fn is_paid_for(before: Game, action: Action, after: Trip) -> Bool {
+  cell = before.terrain[after.at]
+  trip_of(before, action) is some(trip)
+    and after.swings == trip.swings - (if cell is :open(_) { 0 } else { 1 })
+    and after.props == trip.props - (if action is :prop { 1 } else { 0 })
+    and after.clamps == trip.clamps - (if action is :pinch { 1 } else { 0 })
+    and after.sack == trip.sack + cell.worth()
 }
