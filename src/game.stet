@@ -124,6 +124,8 @@ pub fn Game.is_spent(self) -> Bool { @trip is none and @amber_in_reach() == 0 }
 
 // Plays one turn: the miner acts, and then the mountain heals.
 pub fn Game.act(edit self, action: Action) -> Outcome {
+  claim succeeds == rules.is_allowed(old self, action)
+
   // An action that's refused costs nothing, not even a turn.
   claim if fails { identical(self, old self) }
 

@@ -50,8 +50,14 @@ pub fn neighbors(spot: Spot) -> List<Spot> {
 }
 
 pub fn spots_where(is_wanted: fn(Spot) -> Bool) -> List<Spot> {
+  claim every spot in 0..spot_count { result.has(spot) == is_wanted(spot) }
+
   var spots = List<Spot>()
   for spot in 0..spot_count {
+    invariant every other in 0..spot_count {
+      spots.has(other) == (other < spot and is_wanted(other))
+    }
+
     if is_wanted(spot) { spots.push(spot) }
   }
 

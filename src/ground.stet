@@ -1,5 +1,5 @@
 // What a cell can hold.
-import ./grid { Spot, spot_count }
+import ./grid { Direction, Spot, spot_count }
 
 const fresh_gap = 120
 pub const prop_turns = 12
@@ -62,17 +62,31 @@ pub fn propped_around(terrain: Terrain, middle: Spot) -> Terrain {
 }
 
 pub fn touches_sky(terrain: Terrain, spot: Spot) -> Bool {
+  claim result == any direction: Direction {
+    grid.beside(spot, direction) is some(outside) and terrain[outside] is :sky
+  }
+
   grid.neighbors(spot).any(other => terrain[other] is :sky)
+}
+
+pub spec fn is_way_in(terrain: Terrain, spot: Spot) -> Bool {
+  terrain[spot] is :rock | :amber(_) | :open(_) and touches_sky(terrain, spot)
 }
 
 // Returns the spots where a miner can enter the mountain, in order from its left foot, over the
 // peak, to its right foot.
 pub fn ways_in(terrain: Terrain) -> List<Spot> {
+  claim every spot in 0..spot_count { result.has(spot) == is_way_in(terrain, spot) }
+
   surface(terrain).filter(spot => terrain[spot].is_passable())
 }
 
 // Returns the mountain's outermost spots, in the same order as `ways_in`.
 pub fn surface(terrain: Terrain) -> List<Spot> {
+  claim every spot in 0..spot_count {
+    result.has(spot) == (terrain[spot] is not :sky and touches_sky(terrain, spot))
+  }
+
   spots = grid.spots_where(spot => terrain[spot] is not :sky and touches_sky(terrain, spot))
   spots.sorted_by(spot => {
     (column, row) = (grid.column_of(spot), grid.row_of(spot))

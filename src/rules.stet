@@ -27,6 +27,22 @@ spec fn trip_of(game: Game, action: Action) -> Trip? {
   if action is :enter(way) { Trip { at: way } } else { game.trip }
 }
 
+// Whether the miner may do this.
+pub spec fn is_allowed(game: Game, action: Action) -> Bool {
+  trip = game.trip else return action is :enter(way) and ground.is_way_in(game.terrain, way)
+  match action {
+    :enter(_) => false
+    :step(direction) => grid.beside(trip.at, direction) is some(to) and match game.terrain[to] {
+      :sky | :open(_) => true
+      :rock | :amber(_) => trip.swings > 0
+      :stone | :heart | :scar => false
+    }
+    :prop => trip.props > 0
+    :pinch => trip.clamps > 0 and game.veins.works_at(trip.at)
+    :wait | :give_up => true
+  }
+}
+
 // The terrain once the miner has acted, and before the mountain heals.
 spec fn worked(terrain: Terrain, action: Action, at: Spot) -> Terrain {
   if action is :prop { return ground.propped_around(terrain, at) }
