@@ -77,6 +77,10 @@ fn narrowed(cell: Ground, amount: Size) -> Ground {
     (if result is :open(rest) { rest.gap } else { 0 }) == max(wound.gap - amount, 0)
   }
 
+  claim if cell is :open(wound) and wound.support > 0 and amount > 0 {
+    result is :open(rest) and rest.gap == wound.gap and rest.support == wound.support - 1
+  }
+
   :open(wound) = cell else return cell
   if amount == 0 { return cell }
   if wound.support > 0 { return :open(Wound { ..wound, support: wound.support - 1 }) }
@@ -88,6 +92,17 @@ pub spec fn after_waiting(terrain: Terrain, veins: Veins, turns: Int) -> Terrain
   decreases max(turns, 0)
 
   if turns <= 0 { terrain } else { knit(after_waiting(terrain, veins, turns - 1), veins) }
+}
+
+// However well it's fed, an opening outlasts its prop, and a fresh cut then takes ten turns to
+// close.
+pub proof fn never_closes_early(terrain: Terrain, veins: Veins, spot: Spot, turns: Size) {
+  claim if terrain[spot] is :open(wound) and 12 * (turns - wound.support) < wound.gap {
+    after_waiting(terrain, veins, turns)[spot] is :open(rest)
+      and rest.gap + 12 * rest.support >= wound.gap + 12 * (wound.support - turns)
+  }
+
+  if turns > 0 { never_closes_early(terrain, veins, spot, turns - 1) }
 }
 
 spec fn left_in(cell: Ground) -> Int {

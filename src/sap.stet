@@ -14,7 +14,7 @@ pub type Distances = List<Distance> where it.size == spot_count
 pub spec fn is_fed(terrain: Terrain, veins: Veins, spot: Spot, steps: Int) -> Bool {
   decreases max(steps, 0)
 
-  if not terrain[spot].is_living() { return false }
+  if terrain[spot] is :sky | :stone | :open(_) { return false }
   if veins.works_at(spot) { return true }
   steps > 0 and any direction: Direction {
     grid.beside(spot, direction) is some(next) and is_fed(terrain, veins, next, steps - 1)
