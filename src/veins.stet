@@ -10,6 +10,10 @@ pub type Veins { pub readonly segments: List<Segment> }
   claim @segments.size > 0
   // Every other segment comes after its feeder, so following the feeders leads to the heart.
   claim every index in 1..@segments.size { @segments[index].feeder < index }
+  // A vein has no gaps, so sap never jumps from one cell to a distant one.
+  claim every index in 1..@segments.size {
+    grid.steps_between(@segments[index].spot, @segments[@segments[index].feeder].spot) == 1
+  }
 
 pub Veins is Bytes
 

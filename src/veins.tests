@@ -35,3 +35,9 @@ test "a pinch spares another branch that runs alongside" {
   veins.pinch(grid.spot_at(1, 1))
   expect working_spots(veins) == [0, 1, 2, grid.spot_at(0, 1), grid.spot_at(2, 1)]
 }
+
+test "a vein can't grow across a gap, or round the edge of the grid" {
+  var veins = Veins.new(grid.spot_at(0, 1))
+  expect not veins.grow(each(grid.spot_at(2, 1), grid.spot_at(1, 0), grid.spot_at(25, 0)))
+  expect veins == Veins.new(grid.spot_at(0, 1))
+}
