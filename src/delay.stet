@@ -1,5 +1,6 @@
 // A proof that more open ground, more props and less sap never make a tunnel close sooner. Nothing
 // here is built into the program.
+import ./forecast { Countdowns }
 import ./grid { Direction, Spot, spot_count }
 import ./ground { Ground, Terrain }
 import ./healing { after_waiting }
@@ -81,4 +82,42 @@ pub proof fn always_lags(
       rival_veins,
     )
   }
+}
+
+// Whether no opening's count has dropped by more than one, and none that showed ∞ has gained a
+// count.
+pub spec fn drops_by_one_at_most(terrain: Terrain, before: Countdowns, after: Countdowns) -> Bool {
+  every spot in 0..spot_count {
+    if terrain[spot] is :open(_) and after[spot] is some(left) {
+      before[spot] is some(had) and left >= had - 1
+    }
+  }
+}
+
+// What lagging behind a turn of waiting means for the counts that the player reads.
+pub proof fn counts_never_jump(before: Terrain, before_veins: Veins, after: Terrain, veins: Veins) {
+  require lags(after, veins, healing.knit(before, before_veins), before_veins)
+  claim drops_by_one_at_most(
+    before,
+    forecast.countdowns(before, before_veins),
+    forecast.countdowns(after, veins),
+  )
+
+  prove every spot in 0..spot_count {
+    if before[spot] is :open(_) and forecast.countdowns(after, veins)[spot] is some(left) {
+      after_waiting(before, before_veins, left + 1)[spot] is :scar
+    }
+  } by {
+    left = forecast.countdowns(after, veins)[spot] else 0
+    always_lags(after, veins, healing.knit(before, before_veins), before_veins, left)
+    waits_one_turn_first(before, before_veins, left)
+  }
+}
+
+proof fn waits_one_turn_first(terrain: Terrain, veins: Veins, turns: Size) {
+  claim after_waiting(healing.knit(terrain, veins), veins, turns)
+    == after_waiting(terrain, veins, turns + 1)
+  claim healing.only_heals(terrain, after_waiting(terrain, veins, turns + 1))
+
+  if turns > 0 { waits_one_turn_first(terrain, veins, turns - 1) }
 }

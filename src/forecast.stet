@@ -31,7 +31,9 @@ pub fn countdowns(terrain: Terrain, veins: Veins) -> Countdowns {
 
   // Only an opening has a count, and it's 1 on the opening's last turn and on no other.
   claim every spot in 0..spot_count {
-    if result[spot] is some(left) { terrain[spot] is :open(_) and left >= 1 }
+    if result[spot] is some(left) {
+      terrain[spot] is :open(_) and 1 <= left <= healing.left_to_heal(terrain)
+    }
   }
 
   claim every spot in 0..spot_count { (result[spot] == 1) == is_last_turn(terrain, veins, spot) }
@@ -54,6 +56,7 @@ pub fn countdowns(terrain: Terrain, veins: Veins) -> Countdowns {
       }
     }
 
+    invariant turn + healing.left_to_heal(now) <= healing.left_to_heal(terrain)
     decreases healing.left_to_heal(now)
 
     next = healing.knit(now, veins)

@@ -1,6 +1,7 @@
 // The rules of play: a mountain, and the trips that a miner makes into it.
 import bytes { Bytes }
 import ./delay
+import ./forecast
 import ./generate
 import ./grid { Direction, Spot, spot_count }
 import ./ground { Amber, Terrain, Wound }
@@ -162,6 +163,17 @@ pub fn Game.act(edit self, action: Action) -> Outcome {
 
   // No other action makes a tunnel close sooner than waiting would.
   claim if succeeds { is_no_worse_than_waiting(old self, self) }
+
+  // So no count ever drops by more than one in a turn.
+  claim if succeeds and @trip is not none {
+    delay.drops_by_one_at_most(
+      old @terrain,
+      forecast.countdowns(old @terrain, old @veins),
+      forecast.countdowns(@terrain, @veins),
+    )
+  } by {
+    delay.counts_never_jump(old @terrain, old @veins, @terrain, @veins)
+  }
 
   // The miner is only ever caught in a cell whose count has run out, and a prop always saves them.
   claim if succeeds and result is :caught(_) {
