@@ -24,11 +24,14 @@ const time_to_stop = 5s
 
 type Failure { message: LogLine }
 
-// `saved` is the game that the folder holds.
+// `saved` is the game that the folder is known to hold.
 type State { app: App, saved: Game? }
 
 fn save_changes(folder: Path, edit state: State) {
   if state.saved == state.app.game { return }
+
+  // A save that fails may still have replaced the file.
+  state.saved = none
   save.write(folder, state.app.game)
   state.saved = state.app.game
 }

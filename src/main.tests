@@ -3,6 +3,7 @@ import sockets { FakeSignals }
 import system { FakeDisk, FakeEnv, FakeLog, FakeStdin, FakeStdout }
 import unix { FakeTerminal }
 import ./ground
+import ./sketch
 
 with Env = FakeEnv { vars: Map(), arguments: ["--save", "saves", "--seed", "1"] },
   Fs, Disk, FileInfo, FileControl = FakeDisk.new(),
@@ -71,4 +72,30 @@ test "a full disk shows a warning, and isn't a success" {
   Stdin.after(2s, "q")
   expect main() == 1 and Stdout.out.contains("saved:")
   expect Log.lines.any(line => line.contains("weren't saved"))
+}
+
+// A save can fail after it has replaced the file. In a dry tunnel, a step back then restores the
+// very game that was saved before, which mustn't pass for the one on the disk.
+test "after a save has failed, the next one always writes" {
+  io.make_folders("saves")
+  var inner = Game.on(sketch.terrain(" ..#H"), sketch.veins_of(" ..#H"))
+  _ = inner.act(:enter(1))
+  _ = inner.act(:step(:right))
+  var state = State { app: App.new(inner), saved: none }
+  save_changes("saves", edit state)
+
+  state.app.act(:step(:left))
+  if each(true, false) {
+    Fs.syncs_before_failure = 1  // The file's sync works, and the folder's doesn't.
+    autosave("saves", edit state)
+    Fs.syncs_before_failure = none
+    expect state.app.warning is not none and save.read("saves") == state.app.game
+  } else {
+    simulate(() => autosave("saves", edit state))
+  }
+
+  state.app.act(:step(:right))
+  expect state.app.game == inner
+  save_changes("saves", edit state)
+  expect save.read("saves") == inner
 }
