@@ -11,6 +11,10 @@ import ./game { Game }
 import ./save
 import ./view
 
+// Nothing is written until the folder has been locked, and any game that's in it has been read.
+claim before save.write(_, _) { save.lock returned _ and save.read returned _ }
+claim never uses files except [files.read, save.lock, save.write]
+
 // Dig for amber inside a living mountain.
 data Options {
   save: cli.File?,  // keep the game in this folder

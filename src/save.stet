@@ -25,6 +25,15 @@ pub fn lock(folder: Path) -> io.Lock {
 
 // Returns none if nothing has been saved yet.
 pub fn read(folder: Path) -> Game? {
+  claim if succeeds and result is some(found) {
+    any io.read(_, _) returned contents { bytes.try_decode<Game>(contents) == found }
+  }
+
+  // A file that's there is never taken for a missing one, which a new game would then replace.
+  claim if succeeds and result is none {
+    any io.read(_, _) failed problem { problem.reason is :missing }
+  }
+
   contents = io.read("{folder}/mountain.save") catch io.Error { reason: :missing, .. } {
     return none
   }
@@ -33,5 +42,11 @@ pub fn read(folder: Path) -> Game? {
 }
 
 pub fn write(folder: Path, current: Game) {
+  claim if succeeds {
+    any io.save(_, contents, is_durable) returned _ {
+      is_durable and bytes.try_decode<Game>(contents) == current
+    }
+  }
+
   io.save("{folder}/mountain.save", bytes.encode(current))
 }
