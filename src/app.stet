@@ -7,15 +7,19 @@ import ./healing
 // What's on top of the map, and has the keyboard.
 pub type Dialog = help | give_up | leave_mountain
 
-pub data App {
-  game: Game,
+pub type App {
+  pub readonly game: Game,
   choice: Size = 0,  // which of the ways in is chosen, while the miner is at camp
-  message: Text = "",
-  warning: Text? = none,  // takes the place of the message for as long as the game can't be saved
+  pub readonly message: Text = "",
+  pub warning: Text? = none,  // takes the place of the message while the game can't be saved
   // After a trip, the map shows this in place of the game's terrain, until it has caught up.
-  replay: Terrain? = none,
-  dialog: Dialog? = none,
+  pub readonly replay: Terrain? = none,
+  pub dialog: Dialog? = none,
 }
+  // During a trip, the map shows the mountain as it is.
+  claim @game.trip is none or @replay is none
+  // Only agreeing to leave the mountain gets rid of a scar.
+  claim every method except [confirm] { ground.keeps_scars(old @game.terrain, @game.terrain) }
 
 pub fn App.new(take game: Game) -> App {
   message = if game.trips_begun == 0 {
@@ -70,6 +74,8 @@ pub fn App.advance_replay(edit self) {
 
 // Does what the open dialog asks about.
 pub fn App.confirm(edit self) {
+  claim old @dialog == :leave_mountain or ground.keeps_scars(old @game.terrain, @game.terrain)
+
   match @dialog.take() else return {
     :help => {}
     :give_up => @act(:give_up)

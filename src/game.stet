@@ -42,7 +42,7 @@ pub type Game {
   // The miner is never inside solid ground.
   claim if @trip is some(trip) { @terrain[trip.at] is :open(_) }
   // A scar is for ever.
-  claim every method { keeps_scars(old @terrain, @terrain) }
+  claim every method { ground.keeps_scars(old @terrain, @terrain) }
   // Amber is never made up or mislaid.
   claim every method { all_amber(self) == all_amber(old self) }
   // However a trip ends, the night follows.
@@ -54,12 +54,6 @@ pub Game is Bytes { is_saved = true }
 
 spec fn all_amber(game: Game) -> Int {
   ground.buried_worth(game.terrain) + (game.trip?.sack else 0) + game.banked + game.lost
-}
-
-spec fn keeps_scars(before: Terrain, after: Terrain) -> Bool {
-  every spot in 0..spot_count {
-    if before[spot] is :scar { after[spot] is :scar }
-  }
 }
 
 // The clamps have slipped, and then everything that can heal has healed.

@@ -42,6 +42,12 @@ pub fn Ground.worth(self) -> Size {
 
 pub spec fn buried_worth(terrain: Terrain) -> Int { terrain.sum(cell => cell.worth()) }
 
+pub spec fn keeps_scars(before: Terrain, after: Terrain) -> Bool {
+  every spot in 0..spot_count {
+    if before[spot] is :scar { after[spot] is :scar }
+  }
+}
+
 // Returns the terrain with a fresh prop in each opening that's at or next to `middle`.
 pub fn propped_around(terrain: Terrain, middle: Spot) -> Terrain {
   claim every spot in 0..spot_count {

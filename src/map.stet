@@ -104,6 +104,9 @@ pub type Scene {
 }
 
 pub fn Scene.new(state: App) -> Scene {
+  claim if state.game.trip is not none { result.terrain == state.game.terrain }
+  claim result.countdowns == forecast.countdowns(result.terrain, state.game.veins)
+
   game = state.game
   terrain = state.replay else game.terrain
   Scene {

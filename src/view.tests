@@ -128,7 +128,7 @@ test "the help fits on the screen, and no turn passes behind it" {
 test "a scar over a vein looks like a scar, even without color" {
   var state = app_on(" .==H")
   _ = type_keys(edit state, enter + "ddaaa")
-  state.replay = none
+  while state.replay is not none { state.advance_replay() }
   expect type_keys(edit state, "").contains("╳━╳(♥)")
 }
 
