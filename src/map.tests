@@ -1,0 +1,69 @@
+import ./game { Game }
+import ./healing
+import ./sketch
+
+test "a count is drawn whole, whatever else is in its cell" {
+  var current = Game.on(sketch.terrain(" =====H"), sketch.veins_of(" =====H"))
+  for action in [game.Action.enter(1), :step(:right), :pinch, :step(:right), :step(:right)] {
+    _ = current.act(action)
+  }
+
+  var scene = Scene.new(App.new(current))
+  (spot, wound, mark) = each(
+    (0, Wound {}, " "),
+    (1, Wound {}, "~"),
+    (1, Wound { support: 1 }, "Π"),
+    (2, Wound {}, "×"),
+    (4, Wound {}, "@"),
+  )
+  for turns in 1..1000 {
+    scene.countdowns[spot] = turns
+    glyphs = scene.open_tile(spot, wound).text
+    expect glyphs.char_count() == 3 and glyphs.trim_prefix(mark).trim() == "{turns}"
+    expect glyphs.starts_with(mark) == (turns < 100)
+  }
+
+  scene.countdowns[spot] = none
+  expect scene.open_tile(spot, wound).text == "{mark} ∞"
+}
+
+// A longer count would be cut short by the next cell. Only this trip's cuts can have a count, and
+// at worst they close one after another at the slowest pace, with each prop holding up five of
+// them.
+test "no count can have more than three digits" {
+  slowest_cut = Wound {}.gap.ceil_div(healing.pace(sap.dry - 1))
+  expect game.swings_per_trip * slowest_cut + game.props_per_trip * 5 * ground.prop_turns < 1000
+}
+
+// Returns each row of the map, as cells of three columns.
+fn cells_drawn(scene: Scene, columns: Int, rows: Int) -> List<List<Text>> {
+  var frame = Frame.new((columns, rows))
+  scene.draw(edit frame)
+  text = frame.text()
+  lines = text.split('\n').list()
+  List.filled_by(rows, row => {
+    glyphs = (lines.get(row) else "").pad_end(columns).char_list()
+    glyphs.chunks(3).map(cell => cell.map(glyph => "{glyph}").join(""))
+  })
+}
+
+test "a small screen shows the miner, and never a part of a cell" {
+  picture = List.filled(grid.height, "o".repeat(grid.width)).join("\n")
+  var scene = Scene.new(App.new(Game.on(sketch.terrain(picture), Veins.new(0))))
+
+  // Each cell's count says which cell it is.
+  for spot in 0..grid.spot_count { scene.countdowns[spot] = 100 + spot }
+  miner = each(0, 25, 247, 468, 493)
+  scene.miner = miner
+
+  (columns, rows) = each((3, 1), (7, 2), (29, 7), (30, 8), (77, 18), (78, 19))
+  drawn = cells_drawn(scene, columns, rows)
+  expect drawn.any(row => row.has("{100 + miner}"))
+  corner = drawn[0][0].to_int() else panic("the corner has no count")
+  for row, cells in drawn {
+    for column, cell in cells {
+      expected = if cell.size == 3 { "{corner + row * grid.width + column}" } else { "" }
+      expect cell.trim() == expected
+    }
+  }
+}
