@@ -1,0 +1,87 @@
+// These tests type random keys into the real view, and read each cell back off a screen of 80
+// by 24.
+import random
+import extra/term_ui as ui
+import ./app { App }
+import ./forecast
+import ./game { Action, Game }
+import ./grid { Spot }
+import ./ground { Ground }
+import ./view
+
+// The map starts under the title, and one column in.
+const map_top = 1
+const map_left = 1
+
+// Returns the three glyphs of each spot, after these keys are typed.
+fn cells_after(edit state: App, keys: Str) -> List<Text> {
+  var session = ui.Session.new((80, 24))
+  session.send_keys(keys)
+  frame = session.render((edit provider) => with ui.View = edit provider { view.show(edit state) })
+  text = frame.text()
+  rows = text.lines().map(line => line.pad_end(80).char_list())
+  List.filled_by(grid.spot_count, spot => {
+    glyphs = rows[map_top + grid.row_of(spot)][map_left + 3 * grid.column_of(spot)..][..3]
+    glyphs.map(glyph => "{glyph}").join("")
+  })
+}
+
+// Returns some keys, and what README.md says that they do. Most steps lead into the mountain.
+fn random_move(state: App, edit rng: random.Rng) -> (Text, Action) {
+  if state.chosen_way() is some(way) { return ("\r", :enter(way)) }
+  match rng.below(20) {
+    0 => ("gy", :give_up)
+    1 => ("p", :prop)
+    2..=4 => ("c", :pinch)
+    5..=6 => (".", :wait)
+    7..=8 => ("w", :step(:up))
+    9..=11 => ("a", :step(:left))
+    12..=14 => ("d", :step(:right))
+    else => ("s", :step(:down))
+  }
+}
+
+fn check_cell(current: Game, spot: Spot, glyphs: Str, count: Size?, is_lit: Bool) {
+  cell = current.terrain[spot]
+  has_vein = current.veins.segments.any(segment => segment.spot == spot)
+  expect glyphs.contains("╳") == (cell is :scar)
+  expect (glyphs == "«◆»") == (cell is :amber(:heartstone))
+  expect (glyphs == " · ") == (not is_lit and not has_vein and hides_in_the_dark(cell))
+
+  digits = glyphs.char_list().filter(glyph => glyph.is_digit()).map(glyph => "{glyph}").join("")
+  expect digits.to_int() == count
+  expect glyphs.contains("∞") == (cell is :open(_) and count is none)
+}
+
+fn hides_in_the_dark(cell: Ground) -> Bool {
+  cell is :stone | :rock | :amber(:chip | :nugget | :lump)
+}
+
+test "each key plays its action, and the map shows every scar, every count and what's been lit" (
+  seed: u32,
+) {
+  var state = App.new(Game.new(seed)), expected = Game.new(seed), rng = random.new(seed)
+  var is_lit = copy expected.seen
+  for _ in 0..30 {
+    if expected.trip is none and state.chosen_way() is none { return }
+    (keys, action) = random_move(state, edit rng)
+    _ = expected.act(action) catch _ { game.Outcome.carried_on }
+    var cells = cells_after(edit state, keys)
+    expect state.game == expected
+    if state.replay is not none {
+      while state.replay is not none { state.advance_replay() }
+      cells = cells_after(edit state, "")
+    }
+
+    if expected.trip?.at is some(lamp) {
+      for spot in grid.spots_where(spot => grid.steps_between(spot, lamp) <= 3) {
+        is_lit[spot] = true
+      }
+    }
+
+    counts = forecast.countdowns(expected.terrain, expected.veins)
+    for spot, glyphs in cells {
+      check_cell(expected, spot, glyphs, counts[spot], is_lit[spot])
+    }
+  }
+}
