@@ -33,3 +33,45 @@ test "of two ways out, the one that lasts longer counts" {
 test "there's no walking out through rock or scar" {
   expect escape_in(each(" .o#H", " Xo#H")) == :cut_off
 }
+
+type Mark = rock | open | scar | stone | amber | sky
+
+// Draws up to six rows of five cells, with the sky on their left.
+fn picture_of(marks: [Mark]) -> Text {
+  rows = marks.first_items(30).chunks(5).map(row => row.map(mark => mark_text(mark)).join(""))
+  rows.map(row => " {row}").join("\n")
+}
+
+table mark_text(mark: Mark) -> Str {
+  :rock  => "."
+  :open  => "o"
+  :scar  => "X"
+  :stone => "#"
+  :amber => "*"
+  :sky   => " "
+}
+
+// Floods in from the sky, through open tunnel for nothing and then one layer of rock at a time.
+fn plain_swings(terrain: Terrain) -> List<Size?> {
+  var swings = List<Size?>.filled(grid.spot_count, none), spent: Size = 0
+  loop {
+    edge = grid.spots_where(
+      spot => swings[spot] is none and grid.neighbors(spot)
+        .any(other => { terrain[other] is :sky or swings[other] is not none })
+    )
+
+    var next = edge.filter(spot => terrain[spot] is :open(_))
+    if next.is_empty() {
+      next = edge.filter(spot => terrain[spot] is :rock | :amber(_))
+      spent += 1
+    }
+
+    if next.is_empty() { return swings }
+    for spot in next { swings[spot] = spent }
+  }
+}
+
+test "the swings to each cell agree with a plain flood" (marks: List<Mark>) {
+  terrain = sketch.terrain(picture_of(marks))
+  expect swings_to_reach(terrain) == plain_swings(terrain)
+}
