@@ -65,6 +65,11 @@ fn run_on_screen(folder: Path, edit state: State) -> ui.Ending {
 }
 
 fn play(options: Options) -> ui.Ending {
+  // If there's a saved game, play carries on from it, whatever the options say.
+  claim before run_on_screen(_, start) {
+    last save.read returned found and (found is none or found == start.app.game)
+  }
+
   folder =
     options.save?.path() else (save.default_folder() catch e { fail Failure { message: "{e}" } })
   _lock = save.lock(folder) catch e {

@@ -56,6 +56,33 @@ test "a trip carries on where it was left, and its scars are there on a later ru
   expect main() == 0 and save.read("saves") == expected
 }
 
+// Saves a game in which one way in has scarred over.
+fn save_scarred_game(folder: Path) -> Game {
+  var scarred = Game.new(7)
+  _ = scarred.act(:enter(ground.ways_in(scarred.terrain)[4]))
+  _ = scarred.act(:give_up)
+  expect scarred.terrain.has(:scar)
+  io.make_folders(folder)
+  save.write(folder, scarred)
+  scarred
+}
+
+test "a seed doesn't replace a saved mountain" {
+  run_as_written()
+  scarred = save_scarred_game("saves")
+  Stdin.after(1s, "q")
+  expect main() == 0 and save.read("saves") == scarred
+}
+
+test "a save that can't be opened is reported and left alone" {
+  run_as_written()
+  scarred = save_scarred_game("saves")
+  Fs.denied = ["saves/mountain.save"]
+  expect main() == 1 and Log.lines.any(line => line.contains("can't read the saved game"))
+  Fs.denied = []
+  expect save.read("saves") == scarred
+}
+
 test "a damaged save is reported and left alone" {
   run_as_written()
   io.make_folders("saves")
@@ -98,4 +125,28 @@ test "after a save has failed, the next one always writes" {
   expect state.app.game == inner
   save_changes("saves", edit state)
   expect save.read("saves") == inner
+}
+
+test "once there's room on the disk, the turn is saved and the warning goes" {
+  io.make_folders("saves")
+  var state = State { app: App.new(Game.new(1)), saved: none }
+  Fs.free_bytes = 0
+  autosave("saves", edit state)
+  expect state.app.warning is not none
+
+  Fs.free_bytes = 1_000_000
+  autosave("saves", edit state)
+  expect state.app.warning is none and save.read("saves") == state.app.game
+}
+
+test "the game is kept under XDG_DATA_HOME if that's set, and otherwise under HOME" {
+  run_as_written()
+  Env.arguments = []
+  Env.vars["HOME"] = "home"
+  Stdin.after(1s, "q")
+  expect main() == 0 and Fs.files.has("home/.local/share/mountain-that-heals/mountain.save")
+
+  Env.vars["XDG_DATA_HOME"] = "data"
+  Stdin.after(1s, "q")
+  expect main() == 0 and Fs.files.has("data/mountain-that-heals/mountain.save")
 }
