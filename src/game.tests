@@ -35,7 +35,7 @@ test "a tunnel is scar by the next trip, and its way in is lost" {
 test "a tunnel that no sap reaches is still open on the next trip, and costs no swings" {
   var game = game_on(" ..#H")
   expect game.play("><<") is :came_home(0)
-  expect game.play(">") is :carried_on and game.trip?.swings == 20
+  expect game.play(">") is :carried_on and game.trip?.swings == 20 and game.trips_begun == 2
 }
 
 test "the miner is caught on the very turn that the count gives" {
@@ -183,4 +183,26 @@ test "the next mountain is fresh, and the best haul is remembered" {
   next = game.next_mountain()
   expect next.terrain == Game.new(1).terrain and next.banked == 0 and next.trips_begun == 0
   expect next.record == 3 and next.next_mountain().record == 3
+}
+
+test "a poorer haul doesn't replace the record, and the next mountain has the next seed" {
+  picture = " .*.H"
+  var game = Game { ..Game.on(sketch.terrain(picture), sketch.veins_of(picture), 41), record: 4 }
+  expect game.play("><<") is :came_home(3)
+  next = game.next_mountain()
+  expect next.record == 4 and next.seed == 42 and next.terrain == Game.new(42).terrain
+}
+
+test "a mountain isn't spent while its last amber is in the sack" {
+  var game = game_on(" .*H")
+  expect game.play(">") is :found(:nugget) and game.amber_in_reach() == 0 and not game.is_spent()
+}
+
+test "a chip is worth 1, a nugget 3, a lump 6 and a heartstone 15" {
+  expect Amber.all.map(amber => (amber.name, ground.Ground.amber(amber).worth()))
+    == [("chip", 1), ("nugget", 3), ("lump", 6), ("heartstone", 15)]
+}
+
+test "daylight shows the surface and the layer under it" {
+  expect game_on(" ...H").seen.first_items(5) == [true, true, true, false, false]
 }

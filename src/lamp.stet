@@ -9,7 +9,9 @@ pub type Seen = List<Bool> where it.size == spot_count
 // From outside, the miner can see the surface and the layer under it.
 pub fn by_daylight(terrain: Terrain) -> Seen {
   List.filled_by(spot_count, spot => {
-    terrain[spot] is :sky or grid.neighbors(spot).any(other => ground.touches_sky(terrain, other))
+    terrain[spot] is :sky
+      or ground.touches_sky(terrain, spot)
+      or grid.neighbors(spot).any(other => ground.touches_sky(terrain, other))
   })
 }
 

@@ -1,4 +1,5 @@
 import ./game { Game }
+import ./generate
 import ./healing
 import ./sketch
 
@@ -65,5 +66,16 @@ test "a small screen shows the miner, and never a part of a cell" {
       expected = if cell.size == 3 { "{corner + row * grid.width + column}" } else { "" }
       expect cell.trim() == expected
     }
+  }
+}
+
+test "a vein looks dry beyond a clamp, and nowhere else" {
+  (terrain, whole) = generate.mountain(1)
+  var veins = copy whole
+  veins.pinch(whole.segments[each(1, 10, 25)].spot)
+  scene = Scene.new(App.new(Game.on(terrain, veins)))
+  is_working = veins.working()
+  for segment in veins.segments[1..] {
+    expect (scene.tile_at(segment.spot).style.color == sap_red) == is_working[segment.spot]
   }
 }

@@ -46,6 +46,9 @@ fn check_cell(current: Game, spot: Spot, glyphs: Str, count: Size?, is_lit: Bool
   has_vein = current.veins.segments.any(segment => segment.spot == spot)
   expect glyphs.contains("╳") == (cell is :scar)
   expect (glyphs == "«◆»") == (cell is :amber(:heartstone))
+  expect (glyphs == "◆◆◆") == (is_lit and cell is :amber(:lump))
+  expect (glyphs == " ◆ ") == (is_lit and cell is :amber(:nugget))
+  expect (glyphs == " • ") == (is_lit and cell is :amber(:chip))
   expect (glyphs == " · ") == (not is_lit and not has_vein and hides_in_the_dark(cell))
 
   digits = glyphs.char_list().filter(glyph => glyph.is_digit()).map(glyph => "{glyph}").join("")

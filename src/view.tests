@@ -153,3 +153,18 @@ test "a narrow screen still shows every figure" {
   screen = type_keys(edit state, enter, (46, 14))
   expect ["Ways in 1", "Sack 0", "8 turns to spare"].all(figure => screen.contains(figure))
 }
+
+test "Esc says no to giving up, and to leaving the mountain" {
+  var state = app_on(" ..H")
+  _ = type_keys(edit state, each("n", enter + "g"))
+  before = state.game
+  expect state.dialog is not none
+  _ = type_keys(edit state, "\x1b")
+  expect state.dialog is none and state.game == before
+}
+
+test "a miner who's caught is told what they lost" {
+  var state = app_on(" .*H")
+  screen = type_keys(edit state, enter + "d" + ".".repeat(9))
+  expect screen.contains("like a splinter. You lose 3 in amber.") and screen.contains("at camp 0")
+}
