@@ -56,6 +56,10 @@ pub fn countdowns(terrain: Terrain, veins: Veins) -> Countdowns {
       }
     }
 
+    invariant every spot in 0..spot_count {
+      (closings[spot] == 1) == (turn > 0 and is_last_turn(terrain, veins, spot))
+    }
+
     invariant turn + healing.left_to_heal(now) <= healing.left_to_heal(terrain)
     decreases healing.left_to_heal(now)
 
