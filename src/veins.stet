@@ -122,19 +122,6 @@ pub fn Veins.pinch(edit self, spot: Spot) {
   prove every index in 0..@segments.size {
     flows(@segments, index)
       == (flows(old @segments, index) and not comes_through(old @segments, index, spot))
-  } by {
-    dries_only_beyond(old self, self, spot, index)
-  }
-}
-
-proof fn dries_only_beyond(before: Veins, after: Veins, spot: Spot, index: Size) {
-  require after.adds_clamp(before, spot) and index < before.segments.size
-  claim flows(after.segments, index)
-    == (flows(before.segments, index) and not comes_through(before.segments, index, spot))
-  decreases index
-
-  if index > 0 {
-    dries_only_beyond(before, after, spot, before.segments[index].feeder)
   }
 }
 
@@ -153,15 +140,5 @@ pub fn Veins.release(edit self) {
 
   for edit segment in @segments { segment.is_pinched = false }
 
-  prove every index in 0..@segments.size { flows(@segments, index) } by {
-    flows_without_clamps(self, index)
-  }
-}
-
-proof fn flows_without_clamps(veins: Veins, index: Size) {
-  require index < veins.segments.size and every segment in veins.segments { not segment.is_pinched }
-  claim flows(veins.segments, index)
-  decreases index
-
-  if index > 0 { flows_without_clamps(veins, veins.segments[index].feeder) }
+  prove every index in 0..@segments.size { flows(@segments, index) }
 }
