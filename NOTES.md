@@ -16,13 +16,16 @@
 4. A scar is for ever: I can't dig it, and it's exactly where it was when I come back, even after I quit.
 5. Digging, propping and pinching never make a tunnel close sooner.
 6. Amber is never made up or mislaid: it's in the ground, in my sack, at camp, or lost with a sack.
+7. I'm only ever caught in a cell whose count has run out.
+8. However a trip ends, the clamps slip and all that can heal does.
+9. A clamp dries the branches beyond it, and no others.
 
 ## Other rules
-- In a turn the miner acts and then the mountain heals, so it's safe to leave a cell that shows 1, and not to enter one.
+- In a turn the miner acts and then the mountain heals, so it's safe to leave a cell that shows 1, and not to enter one. A prop on that last turn always saves the miner, and a clamp does if it slows the walls enough.
 - A fresh cut closes in 10, 15, 20, 30 or 40 turns, if its best-fed wall is 0, 1, 2, 3 or 4 steps from a working vein. The turn that digs it is the first of those.
 - Sap seeps through rock, amber and scar, but not through stone or open tunnel. Digging through a vein doesn't cut it.
 - A prop only wears while its cell has sap. A second prop renews a cell's 12 turns, and doesn't add to them.
-- Stepping outside ends the trip, even with an empty sack. The clamps then slip, and all that can heal does. A tunnel that no sap reaches stays open, and is free to walk on later trips.
+- Stepping outside ends the trip, even with an empty sack. A tunnel that no sap reaches stays open, and is free to walk on later trips.
 - A mountain starts with nine ways in and three heartstones. A chip is worth 1, a nugget 3, a lump 6 and a heartstone 15.
 - The lamp lights three steps around the miner, and what it has lit stays on the map. Veins and heartstones always show.
 - "Way out" counts only routes that need no digging. "In reach" is the amber that's at most 20 swings from outside, whether or not the miner could get back.

@@ -25,14 +25,21 @@ Choose a way in, dig to some amber, and walk out into the open air to keep it. T
 Coming back by your own tunnel saves a way in. To keep it open, follow a vein inward and clamp it behind you.
 
 ## What's proved
-- A cell heals if, and only if, it's open and has a solid wall that's connected to a working vein, through at most four steps of living ground. A vein works if no clamp is between it and the heart. The nearer the vein, the faster the cell heals. The night after a trip follows the same rule.
-- The count that's worked out for an open cell is exactly the turn on which it closes if you wait, and a cell with no count never closes while you wait. Drawing the counts is only tested.
-- During a trip, no step, swing, prop or clamp makes any cell close sooner than waiting would have. That props and clamps gain as much time as they should is only tested.
-- No action removes a scar, and a game that's encoded for saving decodes to exactly the same game.
-- The amber in the ground, in your sack, at camp and in lost sacks always adds up to the same total. Only walking out adds to what's at camp.
-- You're never inside solid ground, and an action that's refused changes nothing.
+- **Healing.** A cell heals if, and only if, it's open and has a solid wall that's connected to a working vein, through at most four steps of living ground. The nearer the vein, the faster the cell heals. A propped cell stays open for all of its prop's turns. The 10 to 40 turns that a cut lasts are only tested.
+- **Veins.** A vein has no gaps, and works if no clamp is between it and the heart. A clamp dries the vein in its cell and the branches beyond it, and no others.
+- **Counts.** The count that's worked out for an open cell is exactly the turn on which it closes if you wait, and a cell with no count never closes while you wait. During a trip, the map takes its counts from the game as it stands. Drawing them is only tested.
+- **Turns.** While a trip goes on, each action does its one job, uses up just the tool that it needs, and is followed by one turn of healing. None makes a cell close sooner than waiting would have, so no count drops by more than one in a turn.
+- **Refusals.** You can always wait or give up, and step into open tunnel or out into the sky. You can dig rock and amber, prop, and clamp a working vein for as long as your tools last, and at camp you can take any way in. Everything else is refused, and changes nothing. Which reason you're given is only tested.
+- **Being caught.** A trip ends only when you walk out, give up or are caught. You're caught only by entering or staying in a cell whose count is 1, and then always, unless you prop or clamp. A prop always saves you. That a clamp saves you when it should is only tested. You're never inside solid ground.
+- **The night.** However a trip ends, every clamp slips, and the mountain heals by the same rule until nothing more can. Working out the night or the counts never loops for ever.
+- **Scars.** No action removes a scar, and nothing in the interface does, except saying yes to a new mountain.
+- **Amber.** The amber in the ground, in your sack, at camp and in lost sacks always adds up to the same total. Only walking out adds to what's at camp, and only being caught or giving up loses a sack.
+- **Saving.** What a save writes decodes to exactly the same game. If there's a saved game, play carries on from it, and nothing is saved until the folder has been locked and any game in it has been read. That every turn is saved, and to the file that's read next time, is only tested.
 
-Everything else is only tested: growing a mountain, the "way out" and "in reach" figures, the screen and its keys, and the save file, under kills, power cuts, a full disk and a second copy of the game. A saved game is checked as it's read, and one that can't be read is left alone.
+## What isn't
+These are only tested: growing a mountain (20,000 seeds), the size of your kit, what each kind of amber is worth, the lamp, the record, the "way out" and "in reach" figures, the screen and its keys, and the save file, under kills, power cuts, a full disk and a second copy of the game. It isn't proved that the program never panics.
+
+A saved game is checked at run time as it's read, and one that can't be read is left alone. It has no checksum, so damage that still makes a legal game isn't noticed.
 
 ## Where things are
 | In src/ | What it has |
@@ -40,7 +47,7 @@ Everything else is only tested: growing a mountain, the "way out" and "in reach"
 | grid, ground, veins | Positions, what a cell holds, and the tree of veins |
 | sap, healing, forecast | Where sap reaches, a turn of healing, and the counts |
 | game, lamp, routes | The miner's actions, what they've seen, and where they can get to |
-| delay | The proof that acting never hastens a closing |
+| rules, delay | The terms of the claims about a turn, and the proof that acting never hastens a closing |
 | generate | A mountain from a seed |
 | app, view, map, help | The interface |
 | main, save | The terminal and the save folder |
