@@ -32,7 +32,7 @@ Coming back by your own tunnel saves a way in. To keep it open, follow a vein in
 - **Refusals.** You can always wait or give up, and step into open tunnel or out into the sky. You can dig rock and amber, prop, and clamp a working vein for as long as your tools last, and at camp you can take any way in. Everything else is refused, and changes nothing. Which reason you're given is only tested.
 - **Being caught.** A trip ends only when you walk out, give up or are caught. You're caught only by entering or staying in a cell whose count is 1, and then always, unless you prop or clamp. A prop always saves you. That a clamp saves you when it should is only tested. You're never inside solid ground.
 - **The night.** However a trip ends, every clamp slips, and the mountain heals by the same rule until nothing more can. Working out the night or the counts never loops for ever.
-- **Scars.** No action removes a scar, and nothing in the interface does, except saying yes to a new mountain.
+- **Scars.** No action removes a scar, and nothing in the interface does, except leaving for a new mountain. That leaving needs a yes is only tested.
 - **Amber.** The amber in the ground, in your sack, at camp and in lost sacks always adds up to the same total. Only walking out adds to what's at camp, and only being caught or giving up loses a sack.
 - **Saving.** What a save writes decodes to exactly the same game. If there's a saved game, play carries on from it, and nothing is saved until the folder has been locked and any game in it has been read. That every turn is saved, and to the file that's read next time, is only tested.
 
