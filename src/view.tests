@@ -168,3 +168,10 @@ test "a miner who's caught is told what they lost" {
   screen = type_keys(edit state, enter + "d" + ".".repeat(9))
   expect screen.contains("like a splinter. You lose 3 in amber.") and screen.contains("at camp 0")
 }
+
+test "the question about giving up doesn't cut a count of 14 down to 1" {
+  var state = App.new(Game.new(1))
+  expect type_keys(edit state, "aaa" + enter + "ddw").contains("@14")
+  screen = type_keys(edit state, "g")
+  expect screen.contains("@14") or not screen.contains("@1")
+}
