@@ -7,6 +7,7 @@ import ./forecast
 import ./game { Action, Game }
 import ./grid { Spot }
 import ./ground { Ground }
+import ./sketch
 import ./view
 
 // The map starts under the title, and one column in.
@@ -85,6 +86,39 @@ test "each key plays its action, and the map shows every scar, every count and w
     counts = forecast.countdowns(expected.terrain, expected.veins)
     for spot, glyphs in cells {
       check_cell(expected, spot, glyphs, counts[spot], is_lit[spot])
+    }
+  }
+}
+
+// Returns the glyphs of each row of the screen.
+fn rows_of(edit state: App, size: (Int, Int)) -> List<List<Char>> {
+  var session = ui.Session.new(size)
+  frame = session.render((edit provider) => with ui.View = edit provider { view.show(edit state) })
+  text = frame.text()
+  text.lines().map(line => line.pad_end(size.0).char_list())
+}
+
+// Returns the column and the row of a dialog's corner.
+fn find_corner(rows: [List<Char>], corner: Char) -> (Int, Int) {
+  row = rows.find_where(glyphs => glyphs.has(corner)) else panic("there's no dialog")
+  (rows[row].find(corner) else panic("that row has the corner"), row)
+}
+
+test "a dialog hides all of a count or none of it, on a screen of any width" {
+  // Two rows in every three are tunnel, from one side of the map to the other.
+  (vein, tunnel) = ("=".repeat(grid.width), "{"o".repeat(13)}={"o".repeat(12)}")
+  picture = "H{vein[1..]}" + "\n{tunnel}\n{tunnel}\n{vein}".repeat(6)
+  var state = App.new(Game.on(sketch.terrain(picture), sketch.veins_of(picture)))
+  size = (each(20..130), 24)
+  uncovered = rows_of(edit state, size)
+
+  state.dialog = each(app.Dialog.all)
+  covered = rows_of(edit state, size)
+  (left, top) = find_corner(covered, '╭')
+  (right, bottom) = find_corner(covered, '╯')
+  for glyphs in uncovered[top..bottom + 1] {
+    for edge in [left, right + 1] {
+      expect not (0 < edge < size.0 and glyphs[edge - 1].is_digit() and glyphs[edge].is_digit())
     }
   }
 }
