@@ -8,7 +8,7 @@ import ./lamp { Seen }
 import ./sap
 import ./veins { Veins }
 
-const cell_columns = 3
+pub const cell_columns = 3
 const snow_line = 5
 const tree_line = 12
 

@@ -14,6 +14,10 @@ const replay_beat = 40ms
 // On a narrower screen, the title is left out and the figures take two lines.
 const roomy_columns = 76
 
+// A dialog hides whole rows of the map, since part of a count would read as a smaller one. The map
+// is centered only to the nearest cell, so this has one to spare on each side.
+const dialog_width: ui.Length = :fixed((grid.width + 2) * map.cell_columns)
+
 const heading = Style { color: :numbered(214), bold: true }
 const alarm = Style { color: :red, bold: true }
 const muted = Style { dim: true }
@@ -175,7 +179,7 @@ fn show_dialog(edit state: App, dialog: Dialog) {
 }
 
 fn show_help(edit state: App) {
-  ui.dialog("help", "How to play", width: :fixed(78), gap: 1, () => {
+  ui.dialog("help", "How to play", width: dialog_width, gap: 1, () => {
     help.show()
     key_line([("←↑↓→, wasd or hjkl", "move"), ("Esc", "back to the game")])
     for key in [Key.escape, :enter, :char('?'), :char('q')] {
@@ -185,7 +189,7 @@ fn show_help(edit state: App) {
 }
 
 fn ask(edit state: App, question: Str, consequence: Str) {
-  ui.dialog("question", question, gap: 1, () => {
+  ui.dialog("question", question, width: dialog_width, gap: 1, () => {
     ui.text(consequence)
     key_line([("y", "yes"), ("n", "no")])
     if ui.is_pressed(:char('y')) { state.confirm() }
