@@ -1,3 +1,4 @@
+import colors { ColorSupport }
 import ./game { Game }
 import ./generate
 import ./healing
@@ -78,4 +79,26 @@ test "a vein looks dry beyond a clamp, and nowhere else" {
   for segment in veins.segments[1..] {
     expect (scene.tile_at(segment.spot).style.color == sap_red) == is_working[segment.spot]
   }
+}
+
+// Returns the runs that a terminal with this palette shows. Those that look alike become one.
+fn as_shown(runs: [Run], palette: ColorSupport) -> List<Run> {
+  var pane = tui.Pane.new(80, 1, 0)
+  _ = pane.push(tui.format_runs(runs, palette).bytes)
+  pane.row(0)
+}
+
+test "without color, a 67 and the 105 beside it don't read as 67105" {
+  var current = Game.new(194)
+  _ = current.act(:enter(ground.ways_in(current.terrain)[5]))
+  for direction in [Direction.left, :left, :left, :left, :down, :down] {
+    _ = current.act(:step(direction))
+  }
+
+  _ = current.act(:pinch)
+  scene = Scene.new(App.new(current))
+  spot = grid.spot_at(13, 3)
+  expect scene.countdowns[spot..][..2] == [67, 105]
+  runs = as_shown([scene.tile_at(spot), scene.tile_at(spot + 1)], :no_color)
+  expect not runs.any(run => run.text.contains("67105"))
 }
