@@ -102,3 +102,27 @@ test "without color, a 67 and the 105 beside it don't read as 67105" {
   runs = as_shown([scene.tile_at(spot), scene.tile_at(spot + 1)], :no_color)
   expect not runs.any(run => run.text.contains("67105"))
 }
+
+const palettes = [ColorSupport.no_color, :ansi16, :ansi256, :true_color]
+
+// Reads as a player would, who can't see where a cell begins. Digits that touch and look alike are
+// one number, though none has more than three.
+fn read_numbers(runs: [Run]) -> List<Text> {
+  runs.flat_map(run => {
+    groups = run.text.bytes.split_where(byte => not byte.is_digit())
+    groups.flat_map(digits => digits.chunks(3).map(number => number.utf8_lossy()))
+  })
+}
+
+test "any two counts side by side read as themselves, whatever colors the terminal has" {
+  picture = "=====H"
+  var scene = Scene.new(App.new(Game.on(sketch.terrain(picture), sketch.veins_of(picture))))
+  first = each(0, 1, 6, 7)  // Both squares of the floor, with a vein and without.
+  counts = [each(1, 9, 10, 99, 100, 999), each(1, 9, 10, 99, 100, 999)]
+  for at, turns in counts { scene.countdowns[first + at] = turns }
+
+  tiles = [scene.open_tile(first, Wound {}), scene.open_tile(first + 1, Wound {})]
+  for palette in palettes {
+    expect read_numbers(as_shown(tiles, palette)) == counts.map(turns => "{turns}")
+  }
+}
