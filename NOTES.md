@@ -28,6 +28,7 @@
 - Stepping outside ends the trip, even with an empty sack. A tunnel that no sap reaches stays open, and is free to walk on later trips.
 - A mountain starts with nine ways in and three heartstones. A chip is worth 1, a nugget 3, a lump 6 and a heartstone 15.
 - The lamp lights three steps around the miner, and what it has lit stays on the map. Veins and heartstones always show.
+- A count of 100 or more is underlined, and takes the place of its cell's mark, even the miner's @. The miner's cell is always in reverse video.
 - "Way out" counts only routes that need no digging. "In reach" is the amber that's at most 20 swings from outside, whether or not the miner could get back.
 - Leaving for a new mountain discards the old one, and keeps only the record haul. The new one's seed is the next number.
 - If a save fails, play goes on under a warning and each key tries again. If it still fails on quitting, the program says so and exits with 1.

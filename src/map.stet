@@ -200,19 +200,25 @@ table arrow(direction: Direction) -> Str {
   :right => "  →"
 }
 
-// A mark for what's in the cell, and then its count. A count of three digits needs the mark's room.
+// A mark for what's in the cell, and then its count. A count of three digits needs the mark's room,
+// so it's underlined to set it apart from the count on its left.
 fn Scene.open_tile(self, spot: Spot, wound: Wound) -> Run {
   countdown = @countdowns[spot]
   count = if countdown is some(turns) { "{turns}".pad_start(2) } else { " ∞" }
   mark = mark_for(spot == @miner, @veins.is_pinched_at(spot), wound.support > 0, @has_vein(spot))
-  glyphs = if count.char_count() < cell_columns { "{mark}{count}" } else { count }
+  fills_cell = count.char_count() >= cell_columns
 
-  // The floor is checkered, so that counts which touch don't run together.
+  // The floor is checkered, to show where each cell begins.
   is_pale = (grid.column_of(spot) + grid.row_of(spot)) % 2 == 0
   background: Color = if is_pale { :rgb(24, 24, 24) } else { :rgb(0, 0, 0) }
   Run {
-    text: glyphs,
-    style: Style { color: urgency(countdown), background, reverse: spot == @miner },
+    text: if fills_cell { count } else { "{mark}{count}" },
+    style: Style {
+      color: urgency(countdown),
+      background,
+      underline: fills_cell,
+      reverse: spot == @miner,
+    },
   }
 }
 
