@@ -126,3 +126,9 @@ test "any two counts side by side read as themselves, whatever colors the termin
     expect read_numbers(as_shown(tiles, palette)) == counts.map(turns => "{turns}")
   }
 }
+
+test "with 16 colors, the legend's rock isn't a solid block, as stone is" {
+  (rock, _) = legend()[0]
+  shown = as_shown([rock], :ansi16)[0]
+  expect shown.text == "░░░" and shown.style.color != shown.style.background
+}
