@@ -132,3 +132,31 @@ test "with 16 colors, the legend's rock isn't a solid block, as stone is" {
   shown = as_shown([rock], :ansi16)[0]
   expect shown.text == "░░░" and shown.style.color != shown.style.background
 }
+
+test "no cell is drawn in the color of its background, whatever colors the terminal has" {
+  (terrain, veins) = generate.mountain(1)
+  var scene = Scene.new(App.new(Game.on(terrain, veins)))
+  var tiles = legend().map(((sample, _)) => sample)
+  for spot in 0..grid.spot_count { tiles.push_unique(scene.tile_at(spot)) }
+
+  // Every kind of ground is tried on a vein and off one, lit and unlit, at each supply of sap.
+  spot = each(veins.segments[1].spot, grid.spot_at(13, 18))
+  scene.seen[spot] = each(true, false)
+  scene.is_working[spot] = each(true, false)
+  cells = [ground.Ground.stone, :rock, :scar, :open(Wound {})][..]
+  for cell in cells + Amber.all.map(amber => ground.Ground.amber(amber)) {
+    scene.terrain[spot] = cell
+    for distance in 0..=sap.dry {
+      scene.distances[spot] = distance
+      scene.countdowns[spot] = 3 * distance + 1
+      tiles.push_unique(scene.tile_at(spot))
+    }
+  }
+
+  for palette in [ColorSupport.ansi16, :ansi256, :true_color] {
+    for sample in tiles {
+      style = as_shown([sample], palette)[0].style
+      expect style.color != style.background
+    }
+  }
+}
