@@ -62,7 +62,7 @@ fn tile(text: Str, color: Color, background: Color) -> Run {
 const heart_tile = tile("(♥)", :rgb(255, 220, 225), :rgb(190, 30, 60))
 const scar_tile = tile("╳╳╳", :rgb(214, 160, 190), scar_tissue)
 
-fn rock_tile(background: Color) -> Run { tile("░░░", :rgb(128, 92, 60), background) }
+fn rock_tile(background: Color) -> Run { tile("░░░", :rgb(128, 100, 60), background) }
 
 fn amber_tile(amber: Amber, background: Color) -> Run {
   tile(amber_glyphs(amber), :rgb(255, 190, 40), background)
