@@ -41,3 +41,13 @@ test "a vein can't grow across a gap, or round the edge of the grid" {
   expect not veins.grow(each(grid.spot_at(2, 1), grid.spot_at(1, 0), grid.spot_at(25, 0)))
   expect veins == Veins.new(grid.spot_at(0, 1))
 }
+
+// The fields are those of Veins, with none of its rules.
+data Unchecked { segments: List<Segment> }
+Unchecked is Bytes
+
+test "saved veins are refused if the heart is fed by a segment that isn't there" {
+  saved = bytes.encode(Unchecked { segments: [Segment { spot: 0, feeder: 500 }] })
+  if bytes.try_decode<Veins>(saved) is some(veins) { _ = veins.joins(0, 1) }
+  expect bytes.try_decode<Veins>(saved) is none
+}
