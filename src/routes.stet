@@ -6,6 +6,8 @@ import ./ground { Terrain }
 // Returns, for each spot, the fewest swings of a pick that reach it from outside, or none if it's
 // walled off. Open tunnel costs nothing.
 pub fn swings_to_reach(terrain: Terrain) -> List<Size?> {
+  claim result.size == grid.spot_count
+
   var fewest = List<Size?>.filled(grid.spot_count, none), queue = Deque<(Spot, Size)>()
   for way in ground.ways_in(terrain) { queue.push_back((way, 0)) }
   while queue.pop_front() is some((spot, spent)) {

@@ -1,4 +1,6 @@
 // The veins, which branch out from the mountain's heart like the roots of a tree.
+must not panic
+
 import bytes { Bytes }
 import ./grid { Spot, spot_count }
 
