@@ -7,9 +7,9 @@ import ./grid { Spot, spot_count }
 // One cell of a vein. Its sap comes from the segment at the index `feeder`.
 pub data Segment { spot: Spot, feeder: Size, is_pinched: Bool = false }
 
-// The first segment is the heart, which feeds itself.
 pub type Veins { pub readonly segments: List<Segment> }
-  claim @segments.size > 0
+  // The first segment is the heart, which feeds itself.
+  claim @segments.size > 0 and @segments[0].feeder == 0
   // Every other segment comes after its feeder, so following the feeders leads to the heart.
   claim every index in 1..@segments.size { @segments[index].feeder < index }
   // A vein has no gaps, so sap never jumps from one cell to a distant one.
