@@ -1,5 +1,27 @@
+import system { FakeDisk }
 import ./grid
 import ./ground
+
+with Fs, Disk, FileInfo, FileControl = FakeDisk.new()
+
+// The built program saved this on mountain 1, part way through a second trip.
+const sample_without_checksum: [u8] = embed "samples/no_checksum.save"
+
+// Reads a save folder whose file holds these bytes.
+fn read_from(contents: [u8]) -> Game? {
+  Fs.files["saves/mountain.save"] = copy contents
+  read("saves")
+}
+
+test "a game that an earlier build saved is read as it was left" {
+  found = read_from(sample_without_checksum) else panic("the file is there")
+  expect found.seed == 1 and found.trips_begun == 2
+  expect found.trip
+    == game.Trip { at: grid.spot_at(15, 7), swings: 14, props: 2, clamps: 1, sack: 1 }
+  expect grid.spots_where(spot => found.terrain[spot] is :scar)
+    == [3, 4, 5].map(row => grid.spot_at(14, row))
+  expect found.veins.is_pinched_at(grid.spot_at(15, 7))
+}
 
 test "a saved game with the miner inside solid ground is refused" {
   var current = Game.new(1)
