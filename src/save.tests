@@ -39,3 +39,20 @@ test "a saved game with the miner inside solid ground is refused" {
     contents[at] ^= 1
   }
 }
+
+// Returns the bytes that are on the disk once this game has been saved.
+fn file_for(current: Game) -> List<u8> {
+  io.make_folders("saves")
+  write("saves", current)
+  Fs.files["saves/mountain.save"]
+}
+
+test "one wrong bit in a save doesn't put amber in the camp" {
+  var contents = file_for(Game.new(1))
+  for at in 0..contents.size {
+    contents[at] ^= 16
+    found = read_from(contents) catch Unreadable(_) { none }
+    expect (found?.banked else 0) == 0
+    contents[at] ^= 16
+  }
+}
