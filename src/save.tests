@@ -56,3 +56,33 @@ test "one wrong bit in a save doesn't put amber in the camp" {
     contents[at] ^= 16
   }
 }
+
+fn check_damage(damaged: [u8], saved: Game) {
+  found = read_from(damaged) catch Unreadable(_) { return }
+  expect found == saved
+}
+
+fn sample_game() -> Game {
+  read_from(sample_without_checksum) else panic("the file is there")
+}
+
+test "a save with any bit wrong, or cut short anywhere, never reads as another game" {
+  saved = sample_game()
+  var contents = file_for(saved)
+  expect read_from(contents) == saved
+
+  bit = u8(1) << each(0..8)
+  for at in 0..contents.size {
+    contents[at] ^= bit
+    check_damage(contents, saved)
+    contents[at] ^= bit
+    if bit == 1 { check_damage(contents[..at], saved) }
+  }
+}
+
+test "a save with any bytes overwritten never reads as another game" (changes: List<(u16, u8)>) {
+  saved = sample_game()
+  var contents = file_for(saved)
+  for (place, byte) in changes { contents[Int(place) % contents.size] = byte }
+  check_damage(contents, saved)
+}
