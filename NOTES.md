@@ -32,4 +32,5 @@
 - "Way out" counts only routes that need no digging. "In reach" is the amber that's at most 20 swings from outside, whether or not the miner could get back.
 - Leaving for a new mountain discards the old one, and keeps only the record haul. The new one's seed is the next number.
 - If a save fails, play goes on under a warning and each key tries again. If it still fails on quitting, the program says so and exits with 1.
+- A save that's damaged is reported and left alone, and the program exits with 1.
 - Only one copy of the game at a time can use a save folder.

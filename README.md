@@ -39,7 +39,7 @@ Coming back by your own tunnel saves a way in. To keep it open, follow a vein in
 ## What isn't
 These are only tested: growing a mountain (20,000 seeds), the size of your kit, what each kind of amber is worth, the lamp, the record, the "way out" and "in reach" figures, the screen and its keys, and the save file, under kills, power cuts, a full disk and a second copy of the game. It isn't proved that the program never panics.
 
-A saved game is checked at run time as it's read, and one that can't be read is left alone. It has no checksum, so damage that still makes a legal game isn't noticed.
+A saved game is checked at run time as it's read, and one that can't be read is left alone. That its checksum catches damage is only tested. A save from a build that had no checksums is still read, and gains one on your next turn.
 
 ## Where things are
 | In src/ | What it has |

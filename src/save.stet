@@ -1,13 +1,31 @@
 // Keeps the game in a folder between runs.
-import bytes
+import bytes { Bytes }
+import crc
 import io
 import settings
 import ./game { Game }
 
 // What comes back is exactly what was saved, down to every scar.
-claim every saved: Game { bytes.try_decode<Game>(bytes.encode(saved)) == saved }
+claim every saved: Game { decode(encode(saved)) == saved }
 
 pub data Unreadable {}
+
+// What the file holds. Damage often leaves a legal game, which only the checksum can tell apart.
+data SaveFile { game_bytes: List<u8>, checksum: u32 }
+SaveFile is Bytes { is_saved = true }
+
+fn encode(current: Game) -> List<u8> {
+  game_bytes = bytes.encode(current)
+  bytes.encode(SaveFile { checksum: crc.crc32(0, game_bytes), game_bytes })
+}
+
+// Returns none if the file is damaged.
+pub fn decode(contents: [u8]) -> Game? {
+  // Earlier builds saved the game by itself.
+  file = bytes.try_decode<SaveFile>(contents) else return bytes.try_decode<Game>(contents)
+  if crc.crc32(0, file.game_bytes) != file.checksum { return none }
+  bytes.try_decode<Game>(file.game_bytes)
+}
 
 pub fn default_folder() -> Path {
   settings.path("XDG_DATA_HOME/mountain-that-heals")
@@ -26,7 +44,7 @@ pub fn lock(folder: Path) -> io.Lock {
 // Returns none if nothing has been saved yet.
 pub fn read(folder: Path) -> Game? {
   claim if succeeds and result is some(found) {
-    any io.read(_, _) returned contents { bytes.try_decode<Game>(contents) == found }
+    any io.read(_, _) returned contents { decode(contents) == found }
   }
 
   // A file that's there is never taken for a missing one, which a new game would then replace.
@@ -38,15 +56,13 @@ pub fn read(folder: Path) -> Game? {
     return none
   }
 
-  bytes.try_decode<Game>(contents) else fail Unreadable {}
+  decode(contents) else fail Unreadable {}
 }
 
 pub fn write(folder: Path, current: Game) {
   claim if succeeds {
-    any io.save(_, contents, is_durable) returned _ {
-      is_durable and bytes.try_decode<Game>(contents) == current
-    }
+    any io.save(_, contents, is_durable) returned _ { is_durable and decode(contents) == current }
   }
 
-  io.save("{folder}/mountain.save", bytes.encode(current))
+  io.save("{folder}/mountain.save", encode(current))
 }

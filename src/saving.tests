@@ -1,9 +1,9 @@
 // These tests run copies of the real program on a simulated machine, and then do their worst to it.
-import bytes
 import extra/tui
 import server/scenarios { HostProcess, becomes_true, main_host, read_file_bytes, start_command }
 import ./game { Game }
 import ./main
+import ./save
 
 with scenarios
 
@@ -72,5 +72,5 @@ test "a kill, a power cut or a failing disk during a save leaves a whole game" {
 
 fn saved_game() -> Game {
   contents = read_file_bytes("saves/mountain.save") else panic("there's no saved game")
-  bytes.try_decode<Game>(contents) else panic("the saved game is damaged")
+  save.decode(contents) else panic("the saved game is damaged")
 }
