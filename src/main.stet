@@ -70,6 +70,9 @@ fn play(options: Options) -> ui.Ending {
     last save.read returned found and (found is none or found == start.app.game)
   }
 
+  // However the screen closes, there's one more try at saving.
+  claim after run_on_screen(_, _) returned _ { save_changes called }
+
   folder =
     options.save?.path() else (save.default_folder() catch e { fail Failure { message: "{e}" } })
   _lock = save.lock(folder) catch e {

@@ -37,6 +37,12 @@ pub fn default_folder() -> Path {
 // Two games in one folder would overwrite each other's scars, so this fails with :busy if another
 // has it.
 pub fn lock(folder: Path) -> io.Lock {
+  claim if succeeds {
+    any io.lock(_, _, is_shared) returned _ { not is_shared }
+  }
+
+  claim never uses files except [io.make_folders, io.lock]
+
   io.make_folders(folder)
   io.lock("{folder}/", wait: 0s)
 }
@@ -60,6 +66,8 @@ pub fn read(folder: Path) -> Game? {
 }
 
 pub fn write(folder: Path, current: Game) {
+  claim io.save.calls.size <= 1
+  claim never uses files except [io.save]
   claim if succeeds {
     any io.save(_, contents, is_durable) returned _ { is_durable and decode(contents) == current }
   }
