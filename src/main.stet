@@ -49,6 +49,9 @@ fn autosave(folder: Path, edit state: State) {
 
 // Takes over the terminal, runs the view until it ends, and then puts the terminal back.
 fn run_on_screen(folder: Path, edit state: State) -> ui.Ending {
+  // Replacing the whole App would get round its claim about scars.
+  claim never uses App.new except [App.confirm]
+
   (ending, received) = terminal.full_screen(time_to_stop, screen => with ScreenIo = screen.io() {
     options = ui.Options { uses_mouse: false, uses_alt: false }
     ui.run(edit state, options, (edit draft, edit provider) => with ui.View = edit provider {

@@ -31,9 +31,6 @@ table keys_for(direction: Direction) -> [Key; 3] {
 
 // This runs again after every key, so it changes the state only inside a handler.
 pub fn show(edit state: App) {
-  // Replacing the whole App would get round its claim about scars.
-  claim never uses App.new except [App.confirm]
-
   scene = Scene.new(state)
   ui.column(height: :fill, padding: (1, 0), () => {
     title_bar(state.game)
