@@ -30,7 +30,7 @@ Coming back by your own tunnel saves a way in. To keep it open, follow a vein in
 - **Counts.** The count that's worked out for an open cell is exactly the turn on which it closes if you wait, and a cell with no count never closes while you wait. During a trip, the map takes its counts from the game as it stands. Drawing them is only tested.
 - **Turns.** While a trip goes on, each action does its one job, uses up just the tool that it needs, and is followed by one turn of healing. None makes a cell close sooner than waiting would have, so no count drops by more than one in a turn.
 - **Refusals.** You can always wait or give up, and step into open tunnel or out into the sky. You can dig rock and amber, prop, and clamp a working vein for as long as your tools last, and at camp you can take any way in. Everything else is refused, and changes nothing. Which reason you're given is only tested.
-- **Being caught.** A trip ends only when you walk out, give up or are caught. You're caught only by entering or staying in a cell whose count is 1, and then always, unless you prop or clamp. A prop always saves you. That a clamp saves you when it should is only tested. You're never inside solid ground.
+- **Being caught.** A trip ends only when you walk out, give up or are caught. You're caught only by entering or staying in a cell whose count is 1, and then always, unless you prop or clamp. A prop always saves you, and a clamp does if, and only if, it slows your walls enough. You're never inside solid ground.
 - **The night.** However a trip ends, every clamp slips, and the mountain heals by the same rule until nothing more can. Working out the night or the counts never loops for ever.
 - **Scars.** No action removes a scar, and nothing in the interface does, except leaving for a new mountain. That leaving needs a yes is only tested.
 - **Amber.** The amber in the ground, in your sack, at camp and in lost sacks always adds up to the same total. Only walking out adds to what's at camp, and only being caught or giving up loses a sack.

@@ -179,6 +179,11 @@ pub fn Game.act(edit self, action: Action) -> Outcome {
     result is :caught(_)
   }
 
+  // A clamp saves the miner if, and only if, it slows their walls enough.
+  claim if succeeds and action is :pinch {
+    rules.is_clamp_too_late(old self) == (result is :caught(_))
+  }
+
   // Otherwise a trip ends only when the miner walks out or gives up.
   claim if succeeds {
     (result is :gave_up(_)) == (action is :give_up)

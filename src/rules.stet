@@ -6,6 +6,7 @@ import ./game { Action, Game, Trip }
 import ./grid { Spot, spot_count }
 import ./ground { Terrain, Wound }
 import ./healing
+import ./veins { Veins }
 
 // The cell that the miner means to be in when the turn ends.
 pub spec fn destination(game: Game, action: Action) -> Spot? {
@@ -20,6 +21,14 @@ pub spec fn destination(game: Game, action: Action) -> Spot? {
 // Whether the count in the cell that the miner means to be in is down to 1.
 pub spec fn is_too_late(game: Game, action: Action) -> Bool {
   destination(game, action) is some(to) and forecast.is_last_turn(game.terrain, game.veins, to)
+}
+
+// Whether the miner's cell would close this turn even with a clamp on it.
+pub spec fn is_clamp_too_late(game: Game) -> Bool {
+  game.trip is some(trip) and any clamped: Veins {
+    clamped.adds_clamp(game.veins, trip.at)
+      and forecast.is_last_turn(game.terrain, clamped, trip.at)
+  }
 }
 
 // The trip that the action belongs to. One that's about to begin has a full set of tools.
