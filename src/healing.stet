@@ -40,10 +40,11 @@ pub spec fn only_heals(before: Terrain, after: Terrain) -> Bool {
 pub fn knit(terrain: Terrain, veins: Veins) -> Terrain {
   claim only_heals(terrain, result)
 
-  // A cell heals if, and only if, it's open and one of its walls is connected to a working vein.
+  // A cell heals if, and only if, it's open and one of its walls is connected to a working vein,
+  // within four steps.
   claim every spot in 0..spot_count {
     (result[spot] != terrain[spot])
-      == (terrain[spot] is :open(_) and has_fed_wall(terrain, veins, spot, dry - 1))
+      == (terrain[spot] is :open(_) and has_fed_wall(terrain, veins, spot, 4))
   }
 
   // So the middle of a chamber is safe until its edges have closed.
