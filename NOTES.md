@@ -1,6 +1,12 @@
 # Notes
 
 ## Open questions about the spec
+- **Should a vein that's been dug out still feed the walls around it?** It doesn't. It carries sap on to
+  its branches, but none seeps from it until its cell has closed again. So a tunnel along a working vein
+  closes from its ends, and can outlast one four steps from any vein, though the spec says "fastest near
+  the sap veins". On mountain 14, Enter and then `sssssssasssss` leaves a cell on a working vein with 51
+  turns. If it did feed its walls, such a cell would last 15 turns at most, and a trip to the heart would
+  depend much more on clamps.
 - **What is "the current supply"?** It's taken to mean the veins that are working now. A countdown
   allows for the walls that will close first and pass sap on, so it's the very turn on which the cell
   will close if the miner only waits.
@@ -22,7 +28,7 @@
 
 ## Other rules
 - In a turn the miner acts and then the mountain heals, so it's safe to leave a cell that shows 1, and not to enter one. A prop on that last turn always saves the miner, and a clamp does if it slows the walls enough.
-- A fresh cut closes in 10, 15, 20, 30 or 40 turns, if its best-fed wall is 0, 1, 2, 3 or 4 steps from a working vein. The turn that digs it is the first of those.
+- A fresh cut closes in 10, 15, 20, 30 or 40 turns, if its best-fed wall is 0, 1, 2, 3 or 4 steps from a working vein in solid ground. The turn that digs it is the first of those.
 - Sap seeps through rock, amber and scar, but not through stone or open tunnel. Digging through a vein doesn't cut it.
 - A prop only wears while its cell has sap. A second prop renews a cell's 12 turns, and doesn't add to them.
 - Stepping outside ends the trip, even with an empty sack. A tunnel that no sap reaches stays open, and is free to walk on later trips.
