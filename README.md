@@ -6,7 +6,7 @@ Dig for amber inside a living mountain. Your tunnels knit shut behind you, and l
     tmp/main                          # carries on with your mountain, or grows one
     tmp/main --save trial --seed 12   # a separate game in the folder trial, on mountain 12
 
-It fits a UTF-8 terminal of 80 by 24, and scrolls on a smaller one. The game is saved after every turn, in `$XDG_DATA_HOME/mountain-that-heals` or else `~/.local/share/mountain-that-heals`, so you can quit at any time.
+It fits a UTF-8 terminal of 80 by 24, and on a smaller one the map follows you and Page Down scrolls the help. The figures need 46 columns. The game is saved after every turn, so you can quit at any time. It's kept in the folder mountain-that-heals, under `$XDG_DATA_HOME`, or else `$LOCALAPPDATA`, or else `~/.local/share`.
 
 ## How to play
 Choose a way in, dig to some amber, and walk out into the open air to keep it. The richest lies deep, around the heart. Each open cell shows how many turns it has left, or ∞ if no sap reaches it. If yours closes, you lose your sack. A mountain is finished when no more amber is in reach.
@@ -33,11 +33,11 @@ Coming back by your own tunnel saves a way in. To keep it open, follow a vein in
 - **Being caught.** A trip ends only when you walk out, give up or are caught. You're caught only by entering or staying in a cell whose count is 1, and then always, unless you prop or clamp. A prop always saves you, and a clamp does if, and only if, it slows your walls enough. You're never inside solid ground.
 - **The night.** However a trip ends, every clamp slips, and the mountain heals by the same rule until nothing more can. Working out the night or the counts never loops for ever.
 - **Scars.** No action removes a scar, and nothing in the interface does, except leaving for a new mountain. That leaving needs a yes is only tested.
-- **Amber.** The amber in the ground, in your sack, at camp and in lost sacks always adds up to the same total. Only walking out adds to what's at camp, and only being caught or giving up loses a sack.
+- **Amber.** The amber in the ground, in your sack, at camp and in lost sacks always adds up to the same total, for as long as you stay on one mountain. Only walking out adds to what's at camp, and only being caught or giving up loses a sack.
 - **Saving.** What a save writes decodes to exactly the same game. If there's a saved game, play carries on from it, and nothing is saved until a lock has been taken and any saved game has been read. No file is removed, and a save replaces just one. However the screen closes, there's one more try at saving. That every turn is saved, that the lock is held until the end, and that the lock, the read and the save all use one folder, are only tested.
 
 ## What isn't
-These are only tested: growing a mountain (20,000 seeds), the size of your kit, what each kind of amber is worth, the lamp, the record, the "way out" and "in reach" figures, the screen and its keys, and the save file, under kills, power cuts, a full disk and a second copy of the game. It isn't proved that the program never panics.
+These are only tested: growing a mountain (20,000 seeds), the size of your kit, what each kind of amber is worth, the lamp, the record, the "way out" and "in reach" figures, the screen and its keys, and the save file, under kills, power cuts, a full disk and a second copy of the game. It's proved that the code for veins never panics, but not that the rest doesn't.
 
 A saved game is checked at run time as it's read, and one that can't be read is left alone. That its checksum catches damage is only tested. A save from a build that had no checksums is still read, and gains one on your next turn.
 
