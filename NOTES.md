@@ -5,7 +5,7 @@
   its branches, but none seeps from it until its cell has closed again. So a tunnel along a working vein
   closes from its ends, and can outlast one four steps from any vein, though the spec says "fastest near
   the sap veins". On mountain 14, Enter and then `sssssssasssss` leaves a cell on a working vein with 51
-  turns. If it did feed its walls, such a cell would last 15 turns at most, and a trip to the heart would
+  turns. If it did feed its walls, such a cell would last about 15 turns, and a trip to the heart would
   depend much more on clamps.
 - **What is "the current supply"?** It's taken to mean the veins that are working now. A countdown
   allows for the walls that will close first and pass sap on, so it's the very turn on which the cell
