@@ -1,22 +1,10 @@
 # Notes
 
 ## Open questions about the spec
-- **Should a vein that's been dug out still feed the walls around it?** It doesn't. It carries sap on to
-  its branches, but none seeps from it until its cell has closed again. So a tunnel along a working vein
-  closes from its ends, and can outlast one four steps from any vein, though the spec says "fastest near
-  the sap veins". On mountain 14, Enter and then `sssssssasssss` leaves a cell on a working vein with 51
-  turns. If it did feed its walls, such a cell would last about 15 turns, and a trip to the heart would
-  depend much more on clamps.
-- **What is "the current supply"?** It's taken to mean the veins that are working now. A countdown
-  allows for the walls that will close first and pass sap on, so it's the very turn on which the cell
-  will close if the miner only waits.
-- **What happens to a miner whose cell closes?** The spec doesn't say. The trip ends and its amber is
-  lost, but the game goes on, since the mountain is meant to outlast a trip.
-- **How long does a pinch last?** Until the trip ends. One that wore off sooner would make a countdown
-  jump down without warning.
+There are none.
 
 ## What must always hold
-1. Only ground that's connected to a working vein heals.
+1. Only ground that's connected to a working vein heals, and digging a vein out never stops it feeding its walls.
 2. Openings close from their edges, and fastest near a vein.
 3. Every open cell that I can see shows how many turns it has left, and that number never lies.
 4. A scar is for ever: I can't dig it, and it's exactly where it was when I come back, even after I quit.
@@ -27,9 +15,14 @@
 9. A clamp dries the branches beyond it, and no others.
 
 ## Other rules
+- "The current supply" is the veins that are working now. A count allows for the walls that will close first and pass sap on, so it's the very turn on which the cell will close if the miner only waits.
+- If the miner's cell closes, the trip ends and its sack is lost, but the game goes on.
+- A pinch lasts until the trip ends.
 - In a turn the miner acts and then the mountain heals, so it's safe to leave a cell that shows 1, and not to enter one. A prop on that last turn always saves the miner, and a clamp does if it slows the walls enough.
-- A fresh cut closes in 10, 15, 20, 30 or 40 turns, if its best-fed wall is 0, 1, 2, 3 or 4 steps from a working vein in solid ground. The turn that digs it is the first of those.
-- Sap seeps through rock, amber and scar, but not through stone or open tunnel. Digging through a vein doesn't cut it.
+- A fresh cut closes in 10, 15, 20, 30 or 40 turns, if its best-fed wall is 0, 1, 2, 3 or 4 steps from a working vein. The turn that digs it is the first of those. Only solid, living ground is a wall, so an open cell isn't one, even on a vein.
+- Sap seeps from every cell of a working vein, whether it's solid or open. So a fresh cut on one, with living ground beside it, lasts 15 turns at most, unless it's propped or its supply or walls change.
+- From there, sap seeps through rock, amber and scar, but not through stone or any other open cell. A clamped cell and the branches beyond it feed nothing.
+- A saved trip goes on by these rules, whichever build saved it.
 - A prop only wears while its cell has sap. A second prop renews a cell's 12 turns, and doesn't add to them.
 - Stepping outside ends the trip, even with an empty sack. A tunnel that no sap reaches stays open, and is free to walk on later trips.
 - A mountain starts with nine ways in and three heartstones. A chip is worth 1, a nugget 3, a lump 6 and a heartstone 15.
