@@ -1,5 +1,6 @@
 // These tests run copies of the real program on a simulated machine, and then do their worst to it.
 import io
+import sim
 import extra/tui
 import server/scenarios { HostProcess, becomes_true, main_host, read_file_bytes, start_command }
 import ./game { Game }
@@ -134,5 +135,176 @@ test "a window takes over an empty folder that has replaced its own" {
     third = start_mountain(3)
     press(third, "", "Pick 19")
     expect screen(third) == last_screen
+  })
+}
+
+type Window = Int where 0 <= it < 3
+
+// What a player can do with a few windows and a shell. A window that's open makes a move, and one
+// that isn't is started. `swap` exchanges the names saves and spare, either of which may be free.
+type Step = play(Window) | quit(Window) | remove | make | swap
+type Steps = List<Step> where it.size <= 24
+
+// A window is known by its number, a game by its mountain's seed, and a folder by its position in
+// `Model.folders`.
+data ModelFolder { game: u32? = none, owner: Window? = none }
+data ModelWindow { program: HostProcess, game: u32, is_saved: Bool = true }
+
+type Model {
+  folders: List<ModelFolder> = [],
+  saves: Size? = none,
+  spare: Size? = none,
+  windows: Map<Window, ModelWindow> = Map(),
+}
+
+fn Model.make_folder(edit self) -> Size {
+  if @saves is some(folder) { return folder }
+  @saves = @folders.size
+  @folders.push(ModelFolder {})
+  @folders.size - 1
+}
+
+fn Model.release(edit self, window: Window) {
+  for edit folder in @folders {
+    if folder.owner == window { folder.owner = none }
+  }
+}
+
+// A window saves in a folder that's its own, or that has no game and no owner, and in no other.
+// Returns why its game isn't saved, if it isn't.
+fn Model.save(edit self, window: Window) -> Text? {
+  at = @saves else return if @windows[window].is_saved { none } else { "no such file or folder" }
+  if @folders[at].owner != window and @folders[at] != ModelFolder {} {
+    return "another game has the folder"
+  }
+
+  @release(window)
+  @folders[at] = ModelFolder { game: @windows[window].game, owner: window }
+  @windows[window].is_saved = true
+  none
+}
+
+fn Model.start(edit self, window: Window, seed: u32) {
+  program = start_mountain(seed)
+  at = @make_folder()
+  if @folders[at].owner is not none {
+    expect program.wait_for_exit(5s) == 1 and screen(program).contains("open in another window")
+    return
+  }
+
+  press(program, "", "for trip 1")
+  current = @folders[at].game else seed
+  @folders[at] = ModelFolder { game: current, owner: window }
+  @windows[window] = ModelWindow { program, game: current }
+}
+
+// The move is to leave for the next mountain, which is always possible and shows in the seed.
+fn Model.move(edit self, window: Window) {
+  program = @windows[window].program
+  program.type_text("ny")
+  scenarios.wait(1s)
+  @windows[window].game += 1
+  @windows[window].is_saved = false
+  if @save(window) is some(reason) {
+    expect screen(program).contains("Not saved: {reason}")
+  } else {
+    expect not screen(program).contains("Not saved")
+  }
+}
+
+fn Model.quit(edit self, window: Window) {
+  program = @windows.get(window)?.program else return
+  if @save(window) is some(reason) {
+    expect quit(program) == 1 and program.terminal_output().contains("{reason}\r\n")
+  } else {
+    expect quit(program) == 0
+  }
+
+  @release(window)
+  @windows.swap_remove(window)
+}
+
+fn Model.run(edit self, step: Step, seed: u32) {
+  match step {
+    :play(window) => if @windows.has(window) { @move(window) } else { @start(window, seed) }
+    :quit(window) => @quit(window)
+    :remove => {
+      remove_folder()
+      @saves = none
+    }
+    :make => {
+      main_host().run_function(() => io.make_folders("saves"))
+      _ = @make_folder()
+    }
+    :swap => {
+      main_host().run_function(() => {
+        if @saves is not none { io.rename("saves", "moving") }
+        if @spare is not none { io.rename("spare", "saves") }
+        if @saves is not none { io.rename("moving", "spare") }
+      })
+
+      swap(edit @saves, edit @spare)
+    }
+  }
+}
+
+fn Model.check_folder(self, name: Str, folder: Size?) {
+  expect main_host().edit_disk(disk => disk.is_folder(name)) == (folder is not none)
+  found = read_file_bytes("{name}/mountain.save").map(contents => save.decode(contents)?.seed)
+  expect (found else none) == (if folder is some(at) { @folders[at].game } else { none })
+}
+
+test "whatever is done to the folder, each game is saved over by its own window and no other" (
+  steps: Steps,
+) {
+  scenarios.run(main.main, autostart: false, () => {
+    var model = Model {}
+    model.start(0, 0)
+    for nth, step in steps {
+      model.run(step, u32(100 * (nth + 1)))
+      model.check_folder("saves", model.saves)
+      model.check_folder("spare", model.spare)
+    }
+  })
+}
+
+// Types the keys and pauses the window before one of its file operations. Returns false if it has
+// too few of them, and so `meanwhile` wasn't called.
+fn interrupt(program: HostProcess, keys: Str, operation: Int, meanwhile: concurrent fn()) -> Bool {
+  (_, interruption) = sim.pause_at_file_operation(
+    operation,
+    1m,
+    () => {
+      program.type_text(keys)
+      scenarios.wait(2m)
+    },
+    _ => meanwhile(),
+  )
+  interruption is not none
+}
+
+test "a game that arrives at any point in a save isn't saved over" {
+  scenarios.run(main.main, autostart: false, () => {
+    other = start_mountain(2)
+    expect quit(other) == 0
+    main_host().run_function(() => io.rename("saves", "other"))
+    first = start_mountain(1)
+    press(first, "\r", "Pick 19")
+
+    // The save is either an ordinary one, or one that takes over an empty folder.
+    if each(false, true) {
+      remove_folder()
+      main_host().run_function(() => io.make_folders("saves"))
+    }
+
+    operation = each(1..=60)
+    has_arrived = interrupt(first, ".", operation, () => main_host().run_function(() => {
+      io.rename("saves", "old")
+      io.rename("other", "saves")
+    }))
+
+    if operation == 60 { expect not has_arrived }  // So no operation was left out.
+    press(first, "p", "Props 2")
+    expect saved_game().seed == (if has_arrived { 2 } else { 1 })
   })
 }
