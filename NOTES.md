@@ -13,6 +13,7 @@ There are none.
 7. I'm only ever caught in a cell whose count has run out.
 8. However a trip ends, the clamps slip and all that can heal does.
 9. A clamp dries the branches beyond it, and no others.
+10. A window that has lost its folder never saves over another game.
 
 ## Other rules
 - "The current supply" is the veins that are working now. A count allows for the walls that will close first and pass sap on, so it's the very turn on which the cell will close if the miner only waits.
@@ -33,3 +34,6 @@ There are none.
 - If a save fails, play goes on under a warning and each key tries again. If it still fails on quitting, the program says so and exits with 1.
 - A save that's damaged is reported and left alone, and the program exits with 1.
 - Only one copy of the game at a time can use a save folder.
+- If the save folder is removed or replaced during play, the game takes over the new one only if that has no saved game, not even a damaged one, and no other copy is using it. It then has the folder to itself. Otherwise it writes nothing, and the save fails with "another game has the folder". Any key finds this out, even `q`.
+- While there's no save folder at all, each new turn's save fails. The folder isn't made again, and one that was renamed isn't followed.
+- mountain.save may be a link, but only to a file that's already in the save folder.

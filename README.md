@@ -34,10 +34,10 @@ Coming back by your own tunnel saves a way in. To keep it open, follow a vein in
 - **The night.** However a trip ends, every clamp slips, and the mountain heals by the same rule until nothing more can. Working out the night or the counts never loops for ever.
 - **Scars.** No action removes a scar, and nothing in the interface does, except leaving for a new mountain. That leaving needs a yes is only tested.
 - **Amber.** The amber in the ground, in your sack, at camp and in lost sacks always adds up to the same total, for as long as you stay on one mountain. Only walking out adds to what's at camp, and only being caught or giving up loses a sack.
-- **Saving.** What a save writes decodes to exactly the same game. If there's a saved game, play carries on from it, and nothing is saved until a lock has been taken and any saved game has been read. No file is removed, and a save replaces just one. However the screen closes, there's one more try at saving. That every turn is saved, that the lock is held until the end, and that the lock, the read and the save all use one folder, are only tested.
+- **Saving.** What a save writes decodes to exactly the same game. If there's a saved game, play carries on from it, and nothing is saved until a lock has been taken and any saved game has been read. Each save first finds that the folder is the one it locked, or else locks it and then finds no saved game in it. No file is removed, and a save replaces just one. However the screen closes, there's one more try at saving. That every turn is saved, that the lock is kept, telling one folder from another, and that the checks and the save use the same folder, are only tested.
 
 ## What isn't
-These are only tested: growing a mountain (20,000 seeds), the size of your kit, what each kind of amber is worth, the lamp, the record, the "way out" and "in reach" figures, the screen and its keys, and the save file, under kills, power cuts, a full disk and a second copy of the game. It's proved that the code for veins never panics, but not that the rest doesn't.
+These are only tested: growing a mountain (20,000 seeds), the size of your kit, what each kind of amber is worth, the lamp, the record, the "way out" and "in reach" figures, the screen and its keys, and the save file, under kills, power cuts, a full disk, other copies of the game, and a folder that's removed or replaced during play. It's proved that the code for veins never panics, but not that the rest doesn't.
 
 A saved game is checked at run time as it's read, and one that can't be read is left alone. That its checksum catches damage is only tested. A save from a build that had no checksums is still read, and gains one on your next turn.
 

@@ -28,11 +28,11 @@ const time_to_stop = 5s
 
 type Failure { message: LogLine }
 
-// `saved` is the game that the folder is known to hold.
+// `saved` is the game that the locked folder is known to hold.
 type State { app: App, saved: Game? }
 
 fn save_changes(folder: Path, edit state: State) {
-  if state.saved == state.app.game { return }
+  if state.saved == state.app.game and not save.is_replaced(folder) { return }
 
   // A save that fails may still have replaced the file.
   state.saved = none
@@ -44,7 +44,12 @@ fn save_changes(folder: Path, edit state: State) {
 // a failure, play goes on under a warning, and the next key tries again.
 fn autosave(folder: Path, edit state: State) {
   state.app.warning = none
-  save_changes(folder, edit state) catch e { state.app.warning = "Not saved: {e.reason}" }
+  save_changes(folder, edit state) catch e {
+    state.app.warning = match e {
+      io.Error(problem) => "Not saved: {problem.reason}"
+      save.Taken(taken) => "Not saved: {taken}"
+    }
+  }
 }
 
 // Takes over the terminal, runs the view until it ends, and then puts the terminal back.
@@ -78,7 +83,7 @@ fn play(options: Options) -> ui.Ending {
 
   folder =
     options.save?.path() else (save.default_folder() catch e { fail Failure { message: "{e}" } })
-  _lock = save.lock(folder) catch e {
+  save.lock(folder) catch e {
     if e.reason is :busy {
       fail Failure { message: "this mountain is open in another window" }
     }
@@ -107,7 +112,10 @@ fn play(options: Options) -> ui.Ending {
 
 pub fn main() -> u8 {
   options = cli.read<Options>("mountain") catch e { return cli.report(e) }
-  ending = play(options) catch failure { return io.report(1, "mountain: {failure.message}") }
+  ending = with save.Held = save.Holder.new() {
+    play(options) catch failure { return io.report(1, "mountain: {failure.message}") }
+  }
+
   match ending {
     :quit => 0
     :interrupted => 130  // as a shell reports Ctrl-C

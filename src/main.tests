@@ -8,6 +8,7 @@ import ./sketch
 with Env = FakeEnv { vars: Map(), arguments: ["--save", "saves", "--seed", "1"] },
   Fs, Disk, FileInfo, FileControl = FakeDisk.new(),
   Log = FakeLog.new(),
+  save.Held = save.Holder.new(),
   Signals = FakeSignals.new(),
   Stdin = FakeStdin { input: [], stays_open: true },
   Stdout, Console = FakeStdout.new(),
@@ -62,8 +63,11 @@ fn save_scarred_game(folder: Path) -> Game {
   _ = scarred.act(:enter(ground.ways_in(scarred.terrain)[4]))
   _ = scarred.act(:give_up)
   expect scarred.terrain.has(:scar)
-  io.make_folders(folder)
-  save.write(folder, scarred)
+  with save.Held = save.Holder.new() {
+    save.lock(folder)
+    save.write(folder, scarred)
+  }
+
   scarred
 }
 
@@ -104,7 +108,7 @@ test "a full disk shows a warning, and isn't a success" {
 // A save can fail after it has replaced the file. In a dry tunnel, a step back then restores the
 // very game that was saved before, which mustn't pass for the one on the disk.
 test "after a save has failed, the next one always writes" {
-  io.make_folders("saves")
+  save.lock("saves")
   var inner = Game.on(sketch.terrain(" ..#H"), sketch.veins_of(" ..#H"))
   _ = inner.act(:enter(1))
   _ = inner.act(:step(:right))
@@ -128,7 +132,7 @@ test "after a save has failed, the next one always writes" {
 }
 
 test "once there's room on the disk, the turn is saved and the warning goes" {
-  io.make_folders("saves")
+  save.lock("saves")
   var state = State { app: App.new(Game.new(1)), saved: none }
   Fs.free_bytes = 0
   autosave("saves", edit state)

@@ -2,7 +2,7 @@ import system { FakeDisk }
 import ./grid
 import ./ground
 
-with Fs, Disk, FileInfo, FileControl = FakeDisk.new()
+with Fs, Disk, FileInfo, FileControl = FakeDisk.new(), Held = Holder.new()
 
 // The built program saved this on mountain 1, part way through a second trip.
 const sample_without_checksum: [u8] = embed "samples/no_checksum.save"
@@ -42,7 +42,7 @@ test "a saved game with the miner inside solid ground is refused" {
 
 // Returns the bytes that are on the disk once this game has been saved.
 fn file_for(current: Game) -> List<u8> {
-  io.make_folders("saves")
+  lock("saves")
   write("saves", current)
   Fs.files["saves/mountain.save"]
 }
@@ -85,4 +85,32 @@ test "a save with any bytes overwritten never reads as another game" (changes: L
   var contents = file_for(saved)
   for (place, byte) in changes { contents[Int(place) % contents.size] = byte }
   check_damage(contents, saved)
+}
+
+test "a save that's a link to another file in the folder stays a link" {
+  lock("saves")
+  Fs.files["saves/first.save"] = copy sample_without_checksum
+  file_details.make_symlink("first.save", "saves/mountain.save")
+  expect read("saves")?.seed == 1
+
+  write("saves", Game.new(2))
+  expect decode(io.read("saves/first.save")) == Game.new(2) and read("saves") == Game.new(2)
+}
+
+test "a damaged save in a folder that has replaced the game's own is left alone" {
+  lock("saves")
+  io.remove_tree("saves")
+  io.make_folders("saves")
+  io.save("saves/mountain.save", "not a mountain")
+  expect write("saves", Game.new(1)) fails Taken {}
+  expect io.read_text("saves/mountain.save") == "not a mountain"
+}
+
+test "a save in a folder that has just been made outlasts a power cut" {
+  lock("saves")
+  io.remove_tree("saves")
+  io.make_folders("saves", durable: false)
+  write("saves", Game.new(1))
+  Disk.restart(each(0..10))
+  expect read("saves") == Game.new(1)
 }

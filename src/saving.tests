@@ -308,3 +308,44 @@ test "a game that arrives at any point in a save isn't saved over" {
     expect saved_game().seed == (if has_arrived { 2 } else { 1 })
   })
 }
+
+// Lets another program lock the folder, and leave a game there, before each file operation in turn.
+test "an empty folder is taken over only if no game gets there first" {
+  scenarios.run(main.main, autostart: false, () => {
+    first = start_mountain(1)
+    press(first, "\r", "Pick 19")
+    remove_folder()
+    main_host().run_function(() => io.make_folders("saves"))
+
+    operation = each(1..=60)
+    has_run = interrupt(first, ".", operation, () => main_host().run_function(() => {
+      with save.Held = save.Holder.new() {
+        save.lock("saves") catch io.Error { reason: :busy, .. } { return }
+        save.write("saves", Game.new(2))
+        io.save("second was here", "")
+      }
+    }))
+
+    if operation == 60 { expect not has_run }  // So no operation was left out.
+    is_taken = read_file_bytes("second was here") is not none
+    expect saved_game().seed == (if is_taken { 2 } else { 1 })
+    expect quit(first) == (if is_taken { 1 } else { 0 })
+  })
+}
+
+test "a window that has lost its folder never locks out the game that's there now" {
+  scenarios.run(main.main, autostart: false, () => {
+    first = start_mountain(1)
+    press(first, "\r", "Pick 19")
+    remove_folder()
+    second = start_mountain(2)
+    expect quit(second) == 0
+
+    operation = each(1..=60)
+    has_run = interrupt(first, ".", operation, () => main_host().run_function(() => {
+      with save.Held = save.Holder.new() { save.lock("saves") }
+    }))
+
+    if operation == 60 { expect not has_run }  // So no operation was left out.
+  })
+}
