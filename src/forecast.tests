@@ -22,11 +22,11 @@ test "a count allows for a new scar that speeds its neighbor up" {
 
 test "an opening with no supply has no count" { expect countdowns_in("H#o") == [none] }
 
-test "a vein that's been dug out feeds no wall beside it, until it has closed again" {
+test "a vein that's been dug out goes on feeding the walls beside it" {
   picture = "#......\nH======\n#......"
   var terrain: Terrain = sketch.terrain(picture)
   for column in 1..=6 { terrain[grid.spot_at(column, 1)] = :open(ground.Wound {}) }
   veins = sketch.veins_of(picture)
   expect veins.working()[grid.spot_at(6, 1)]
-  expect countdowns(terrain, veins)[grid.spot_at(1, 1)..][..6] == [10, 20, 27, 33, 40, 47]
+  expect countdowns(terrain, veins)[grid.spot_at(1, 1)..][..6] == [10, 14, 15, 15, 15, 15]
 }

@@ -88,7 +88,7 @@ fn as_shown(runs: [Run], palette: ColorSupport) -> List<Run> {
   pane.row(0)
 }
 
-test "without color, a 67 and the 105 beside it don't read as 67105" {
+test "without color, a 64 and the 102 beside it don't read as 64102" {
   var current = Game.new(194)
   _ = current.act(:enter(ground.ways_in(current.terrain)[5]))
   for direction in [Direction.left, :left, :left, :left, :down, :down] {
@@ -98,9 +98,9 @@ test "without color, a 67 and the 105 beside it don't read as 67105" {
   _ = current.act(:pinch)
   scene = Scene.new(App.new(current))
   spot = grid.spot_at(13, 3)
-  expect scene.countdowns[spot..][..2] == [67, 105]
+  expect scene.countdowns[spot..][..2] == [64, 102]
   runs = as_shown([scene.tile_at(spot), scene.tile_at(spot + 1)], :no_color)
-  expect not runs.any(run => run.text.contains("67105"))
+  expect not runs.any(run => run.text.contains("64102"))
 }
 
 const palettes = [ColorSupport.no_color, :ansi16, :ansi256, :true_color]
@@ -159,4 +159,17 @@ test "no cell is drawn in the color of its background, whatever colors the termi
       expect style.color != style.background
     }
   }
+}
+
+test "the ground beside a vein keeps its tint when the vein is dug out, and loses it at a clamp" {
+  picture = " ===H\n##.##"
+  var current = Game.on(sketch.terrain(picture), sketch.veins_of(picture))
+  for action in [game.Action.enter(1), :step(:right), :step(:right), :step(:left)] {
+    _ = current.act(action)
+  }
+
+  wall = grid.spot_at(2, 1)
+  expect Scene.new(App.new(current)).tile_at(wall).style.background == earth(1)
+  _ = current.act(:pinch)
+  expect Scene.new(App.new(current)).tile_at(wall).style.background == earth(sap.dry)
 }

@@ -1,6 +1,6 @@
 // How sap seeps from the working veins into the ground around them.
 import ./grid { Direction, Spot, spot_count }
-import ./ground { Terrain }
+import ./ground { Ground, Terrain }
 import ./veins { Veins }
 
 // Sap is used up before it has seeped this many steps from a vein.
@@ -10,18 +10,26 @@ pub const dry = 5
 pub type Distance = Int where 0 <= it <= dry
 pub type Distances = List<Distance> where it.size == spot_count
 
-// Whether a chain of living ground leads from this spot to a working vein, in at most `steps`.
+// Whether this is a cell of a working vein that's been dug out. Sap seeps from it, but it's no
+// wall.
+pub spec fn is_bleeding(terrain: Terrain, veins: Veins, spot: Spot) -> Bool {
+  terrain[spot] is :open(_) and veins.works_at(spot)
+}
+
+// Whether a chain of living ground leads from this spot to a working vein, solid or open, in at
+// most `steps`.
 pub spec fn is_fed(terrain: Terrain, veins: Veins, spot: Spot, steps: Int) -> Bool {
   decreases max(steps, 0)
 
   if terrain[spot] is :sky | :stone | :open(_) { return false }
   if veins.works_at(spot) { return true }
   steps > 0 and any direction: Direction {
-    grid.beside(spot, direction) is some(next) and is_fed(terrain, veins, next, steps - 1)
+    grid.beside(spot, direction) is some(next)
+      and (is_bleeding(terrain, veins, next) or is_fed(terrain, veins, next, steps - 1))
   }
 }
 
-// Returns each spot's distance from a working vein, through living ground.
+// Returns each spot's distance from a working vein, through living ground. An open cell is dry.
 pub fn distances(terrain: Terrain, veins: Veins) -> Distances {
   claim every spot in 0..spot_count {
     every steps in 0..dry {
@@ -34,22 +42,25 @@ pub fn distances(terrain: Terrain, veins: Veins) -> Distances {
   for round in 0..dry {
     invariant every spot in 0..spot_count {
       every steps in 0..round {
-        (known[spot] <= steps) == is_fed(terrain, veins, spot, steps)
+        (known[spot] <= steps)
+          == (is_bleeding(terrain, veins, spot) or is_fed(terrain, veins, spot, steps))
       }
     }
 
     known = List.filled_by(spot_count, spot => {
-      seep(terrain[spot].is_living(), is_working[spot], nearest_beside(known, spot))
+      seep(terrain[spot], is_working[spot], nearest_beside(known, spot))
     })
   }
 
-  known
+  // A bleeding cell has fed the ground around it, but mustn't count as a wall itself.
+  List.filled_by(spot_count, spot => if terrain[spot] is :open(_) { dry } else { known[spot] })
 }
 
-table seep(is_living: Bool, is_on_vein: Bool, nearest: Distance) -> Distance {
-  false | _     | _ => dry
-  true  | true  | _ => 0
-  true  | false | _ => min(nearest + 1, dry)
+table seep(cell: Ground, is_on_vein: Bool, nearest: Distance) -> Distance {
+  :sky or :stone | _     | _ => dry
+  _              | true  | _ => 0
+  :open(_)       | false | _ => dry
+  _              | false | _ => min(nearest + 1, dry)
 }
 
 // Returns the distance of this spot's best-fed neighbor.
