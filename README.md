@@ -25,7 +25,7 @@ Choose a way in, dig to some amber, and walk out into the open air to keep it. T
 Coming back by your own tunnel saves a way in. A vein goes on feeding its walls once you've dug it out, so to keep your tunnel open, follow a vein inward and clamp it behind you.
 
 ## What's proved
-- **Healing.** A cell heals if, and only if, it's open and has a solid wall that's connected to a working vein, through at most four steps of living ground. A working vein counts whether it's solid or dug out, but an open cell is never a wall. The nearer the vein, the faster the cell heals. A propped cell stays open for all of its prop's turns. The 10 to 40 turns that a cut lasts are only tested.
+- **Healing.** A cell heals if, and only if, it's open and has a solid wall that's connected to a working vein, through at most four steps of living ground. A working vein counts whether it's solid or dug out, but an open cell is never a wall. Digging out a cell of a working vein leaves all other ground just as well fed. The nearer the vein, the faster the cell heals. If you wait, a cut on a working vein, with living ground beside it and no prop, closes within 15 turns. A propped cell stays open for all of its prop's turns. Otherwise, the 10 to 40 turns that a cut lasts are only tested.
 - **Veins.** A vein has no gaps, and works if no clamp is between it and the heart. A clamp dries the vein in its cell and the branches beyond it, and no others.
 - **Counts.** The count that's worked out for an open cell is exactly the turn on which it closes if you wait, and a cell with no count never closes while you wait. During a trip, the map takes its counts from the game as it stands. Drawing them is only tested.
 - **Turns.** While a trip goes on, each action does its one job, uses up just the tool that it needs, and is followed by one turn of healing. None makes a cell close sooner than waiting would have, so no count drops by more than one in a turn.

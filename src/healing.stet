@@ -106,6 +106,33 @@ pub proof fn never_closes_early(terrain: Terrain, veins: Veins, spot: Spot, turn
   if turns > 0 { never_closes_early(terrain, veins, spot, turns - 1) }
 }
 
+// A working vein is no safe road. If the miner waits, a cut on one that has living ground beside it
+// and no prop is scar within 15 turns.
+pub proof fn closes_soon_on_a_vein(
+  terrain: Terrain,
+  veins: Veins,
+  spot: Spot,
+  wall: Spot,
+  turns: Size,
+) {
+  require veins.works_at(spot) and grid.is_beside(spot, wall) and terrain[wall].is_living()
+  require terrain[spot] is :open(wound) and wound.support == 0
+  claim if turns >= 15 { after_waiting(terrain, veins, turns)[spot] is :scar }
+  claim only_heals(terrain, after_waiting(terrain, veins, turns))
+  claim if after_waiting(terrain, veins, turns)[spot] is :open(rest) {
+    rest.support == 0 and rest.gap <= 120 - 8 * turns
+  }
+
+  if turns > 0 {
+    closes_soon_on_a_vein(terrain, veins, spot, wall, turns - 1)
+    now = after_waiting(terrain, veins, turns - 1)
+    prove if now[spot] is :open(_) { sap.is_bleeding(now, veins, spot) }
+    prove grid.is_beside(wall, spot)
+    prove if now[spot] is :open(_) { sap.is_fed(now, veins, wall, 1) }
+    prove if now[spot] is :open(_) { has_fed_wall(now, veins, spot, 1) }
+  }
+}
+
 spec fn left_in(cell: Ground) -> Int {
   if cell is :open(wound) { wound.gap + wound.support } else { 0 }
 }

@@ -29,6 +29,23 @@ pub spec fn is_fed(terrain: Terrain, veins: Veins, spot: Spot, steps: Int) -> Bo
   }
 }
 
+// Digging out a cell of a working vein leaves all other ground just as well fed as it was.
+pub proof fn feeds_as_well_when_dug(
+  before: Terrain,
+  after: Terrain,
+  veins: Veins,
+  dug: Spot,
+  steps: Size,
+) {
+  require veins.works_at(dug) and before[dug].is_living() and after[dug] is :open(_)
+  require every spot in 0..spot_count { spot == dug or after[spot] == before[spot] }
+  claim every spot in 0..spot_count {
+    spot == dug or is_fed(after, veins, spot, steps) == is_fed(before, veins, spot, steps)
+  }
+
+  if steps > 0 { feeds_as_well_when_dug(before, after, veins, dug, steps - 1) }
+}
+
 // Returns each spot's distance from a working vein, through living ground. An open cell is dry.
 pub fn distances(terrain: Terrain, veins: Veins) -> Distances {
   claim every spot in 0..spot_count {
