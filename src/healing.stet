@@ -127,8 +127,6 @@ pub proof fn closes_soon_on_a_vein(
     closes_soon_on_a_vein(terrain, veins, spot, wall, turns - 1)
     now = after_waiting(terrain, veins, turns - 1)
     prove if now[spot] is :open(_) { sap.is_bleeding(now, veins, spot) }
-    prove grid.is_beside(wall, spot)
-    prove if now[spot] is :open(_) { sap.is_fed(now, veins, wall, 1) }
     prove if now[spot] is :open(_) { has_fed_wall(now, veins, spot, 1) }
   }
 }
