@@ -6,19 +6,23 @@ There are none.
 ## What must always hold
 1. Only ground that's connected to a working vein heals, and digging a vein out never stops it feeding its walls.
 2. Openings close from their edges, and fastest near a vein.
-3. Every open cell that I can see shows how many turns it has left, and that number never lies.
-4. A scar is for ever: I can't dig it, and it's exactly where it was when I come back, even after I quit.
+3. Every open cell that I can see shows how many turns it has left, and that number never lies, with any gear.
+4. A scar is for ever: I can't dig it with any gear, and it's exactly where it was when I come back, even after I quit.
 5. Digging, propping and pinching never make a tunnel close sooner.
-6. Amber is never made up or mislaid: it's in the ground, in my sack, at camp, or lost with a sack.
+6. Amber is never made up or mislaid: it's in the ground, in my sack, in the mountain's haul, or lost with a sack. Spending never lowers the haul.
 7. I'm only ever caught in a cell whose count has run out.
-8. However a trip ends, the clamps slip and all that can heal does.
+8. However a trip ends, a night follows, after which nothing more can heal. An iron clamp holds for exactly one night, and no other clamp holds for any.
 9. A clamp dries the branches beyond it, and no others.
 10. A window that has lost its folder never saves over another game.
+11. My purse is exactly what I've brought home this season less what I've paid, and is never below 0.
+12. I never have gear beyond the free kit that I haven't paid for.
 
 ## Other rules
 - "The current supply" is the veins that are working now. A count allows for the walls that will close first and pass sap on, so it's the very turn on which the cell will close if the miner only waits.
 - If the miner's cell closes, the trip ends and its sack is lost, but the game goes on.
-- A pinch lasts until the trip ends.
+- An iron clamp leaves the pack when it's set, so it holds even if the miner is caught on that very turn. It slips when the next trip ends, however short that trip is.
+- No clamp can be set on a dry vein, so an iron clamp can't be renewed where it stands, or beyond. A second one can be set nearer the heart, and each has its own night.
+- A cell that an iron clamp keeps dry is as narrow in the morning as it was left, and keeps its prop.
 - In a turn the miner acts and then the mountain heals, so it's safe to leave a cell that shows 1, and not to enter one. A prop on that last turn always saves the miner, and a clamp does if it slows the walls enough.
 - A fresh cut closes in 10, 15, 20, 30 or 40 turns, if its best-fed wall is 0, 1, 2, 3 or 4 steps from a working vein. The turn that digs it is the first of those. Only solid, living ground is a wall, so an open cell isn't one, even on a vein.
 - Sap seeps from every cell of a working vein, whether it's solid or open. So a fresh cut on one, with living ground beside it, lasts 15 turns at most, unless it's propped or its supply or walls change.
@@ -26,11 +30,14 @@ There are none.
 - A saved trip goes on by these rules, whichever build saved it.
 - A prop only wears while its cell has sap. A second prop renews a cell's 12 turns, and doesn't add to them.
 - Stepping outside ends the trip, even with an empty sack. A tunnel that no sap reaches stays open, and is free to walk on later trips.
-- A mountain starts with nine ways in and three heartstones. A chip is worth 1, a nugget 3, a lump 6 and a heartstone 15.
+- A mountain is grown with nine ways in and three heartstones. A chip is worth 1, a nugget 3, a lump 6 and a heartstone 15.
 - The lamp lights three steps around the miner, and what it has lit stays on the map. Veins and heartstones always show.
 - A count of 100 or more is underlined, and takes the place of its cell's mark, even the miner's @. The miner's cell is always in reverse video.
-- "Way out" counts only routes that need no digging. "In reach" is the amber that's at most 20 swings from outside, whether or not the miner could get back.
-- Leaving for a new mountain discards the old one, and keeps only the record haul. The new one's seed is the next number.
+- "Way out" counts only routes that need no digging. "In reach" is the amber that's at most 20 swings from outside, plus those still in the pack, whether or not the miner could get back. Swings that the purse could buy don't count, so buying some can reopen a finished mountain.
+- Leaving for a new mountain discards the old one, with any iron clamp that's on it. The new one's seed is the next number, even in a new season.
+- The record is the best haul from a mountain that has been left, in any season. A season that scores 0 still counts as a best season, and gear that's left in the pack scores nothing.
+- If a purchase wouldn't all fit, that's the reason given, even if the purse is short too. Nothing can be sold back.
+- A save from before there were seasons opens as mountain 1, with an empty pack, and its amber at camp as both purse and haul.
 - If a save fails, play goes on under a warning and each key tries again. If it still fails on quitting, the program says so and exits with 1.
 - A save that's damaged is reported and left alone, and the program exits with 1.
 - Only one copy of the game at a time can use a save folder.
