@@ -79,7 +79,13 @@ pub fn App.confirm(edit self) {
   match @dialog.take() else return {
     :help => {}
     :give_up => @act(:give_up)
-    :leave_mountain => self = App.new(@game.next_mountain())
+    :leave_mountain => {
+      score: Size? = if @game.is_last_mountain() { @game.purse() } else { none }
+      self = App.new(@game.next_mountain())
+      if score is some(purse) {
+        @message = "The season is over, and you scored {purse}. A new one begins."
+      }
+    }
   }
 }
 

@@ -1,4 +1,4 @@
-// The rules of play: a mountain, and the trips that a miner makes into it.
+// The rules of play: a season's mountains, and the trips that a miner makes into them.
 import bytes { Bytes }
 import ./delay
 import ./forecast
@@ -9,6 +9,7 @@ import ./healing
 import ./lamp { Seen }
 import ./routes
 import ./rules
+import ./season { Stage }
 import ./veins { Veins }
 
 pub const swings_per_trip = 20
@@ -35,9 +36,12 @@ pub type Game {
   pub readonly seen: Seen,
   pub readonly trip: Trip? = none,  // none while the miner is at camp
   pub readonly trips_begun: Size = 0,
-  pub readonly banked: Size = 0,  // the worth of the amber that has reached camp
+  pub readonly banked: Size = 0,  // the haul: the worth of this mountain's amber that reached camp
   pub readonly lost: Size = 0,    // and of the amber in sacks that never did
   pub readonly record: Size = 0,  // the most that was banked from any earlier mountain
+  pub readonly stage: Stage = 1,
+  pub readonly earlier_hauls: Size = 0,  // all that was banked from this season's other mountains
+  pub readonly best_season: Size? = none,
 }
   // The miner is never inside solid ground.
   claim if @trip is some(trip) { @terrain[trip.at] is :open(_) }
@@ -92,18 +96,32 @@ pub table Refusal | message: Str {
   vein_is_dry     | "This vein is already dry."
 }
 
-pub fn Game.new(seed: u32) -> Game {
-  (terrain, veins) = generate.mountain(seed)
-  Game.on(terrain, veins, seed)
+pub fn Game.new(seed: u32, stage: Stage = 1) -> Game {
+  (grown, veins) = generate.mountain(seed)
+  Game { ..Game.on(season.with_ways_scarred(grown, stage), veins, seed), stage }
 }
 
 pub fn Game.on(take terrain: Terrain, take veins: Veins, seed: u32 = 0) -> Game {
   Game { seed, seen: lamp.by_daylight(terrain), terrain, veins }
 }
 
-// Returns a game on a mountain that has never been dug.
+pub fn Game.purse(self) -> Size { @earlier_hauls + @banked }
+
+pub fn Game.is_last_mountain(self) -> Bool { @stage == season.mountain_count }
+
+// Returns a game on a mountain that has never been dug. After the last, it starts a new season.
 pub fn Game.next_mountain(self) -> Game {
-  Game { ..Game.new(@seed +% 1), record: max(@record, @banked) }
+  (seed, record) = (@seed +% 1, max(@record, @banked))
+  if @is_last_mountain() {
+    return Game { ..Game.new(seed), record, best_season: max(@best_season else 0, @purse()) }
+  }
+
+  Game {
+    ..Game.new(seed, @stage + 1),
+    record,
+    earlier_hauls: @earlier_hauls + @banked,
+    best_season: @best_season,
+  }
 }
 
 // The worth of the amber that a fresh pick could still get to.

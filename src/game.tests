@@ -181,7 +181,7 @@ test "the next mountain is fresh, and the best haul is remembered" {
   var game = game_on(" .*.H")
   _ = game.play("><<")
   next = game.next_mountain()
-  expect next.terrain == Game.new(1).terrain and next.banked == 0 and next.trips_begun == 0
+  expect next.terrain == Game.new(1, 2).terrain and next.banked == 0 and next.trips_begun == 0
   expect next.record == 3 and next.next_mountain().record == 3
 }
 
@@ -190,7 +190,14 @@ test "a poorer haul doesn't replace the record, and the next mountain has the ne
   var game = Game { ..Game.on(sketch.terrain(picture), sketch.veins_of(picture), 41), record: 4 }
   expect game.play("><<") is :came_home(3)
   next = game.next_mountain()
-  expect next.record == 4 and next.seed == 42 and next.terrain == Game.new(42).terrain
+  expect next.record == 4 and next.seed == 42 and next.terrain == Game.new(42, 2).terrain
+}
+
+test "the fifth mountain's haul counts toward the score and the record" {
+  (best, expected): (Size?, Size) = each((none, 10), (9, 10), (11, 11))
+  var game = Game { ..game_on(" .*.H"), stage: 5, earlier_hauls: 7, best_season: best }
+  _ = game.play("><<")
+  expect game.next_mountain() == Game { ..Game.new(1), record: 3, best_season: expected }
 }
 
 test "a mountain isn't spent while its last amber is in the sack" {

@@ -8,11 +8,12 @@ import ./ground
 import ./help
 import ./map { Scene }
 import ./routes { Escape }
+import ./season
 
 const replay_beat = 40ms
 
-// On a narrower screen, the title is left out and the figures take two lines.
-const roomy_columns = 76
+// On a narrower screen, the title is left out and the figures take more lines.
+const roomy_columns = 78
 
 // A dialog hides whole rows of the map, since part of a count would read as a smaller one. The map
 // is centered only to the nearest cell, so this has one to spare on each side.
@@ -36,7 +37,7 @@ pub fn show(edit state: App) {
     title_bar(state.game)
     ui.canvas((edit frame) => scene.draw(edit frame))
     if state.game.trip is some(trip) {
-      trip_status(trip, routes.escape(state.game.terrain, scene.countdowns, trip.at))
+      trip_status(state.game, trip, routes.escape(state.game.terrain, scene.countdowns, trip.at))
     } else {
       camp_status(state.game)
     }
@@ -58,33 +59,71 @@ pub fn show(edit state: App) {
 }
 
 fn title_bar(current: Game) {
-  ui.with_size(height: :fixed(1), (columns, _) => ui.row(gap: 3, () => {
+  ui.with_size(height: :fixed(1), (columns, _) => ui.row(gap: figure_gap(columns), () => {
     if columns >= roomy_columns {
       ui.label("The Mountain That Heals", style: heading)
       ui.spacer()
     }
 
-    ui.label("Amber at camp {current.banked}")
+    ui.label("Purse {current.purse()}")
+    ui.label("Haul {current.banked}")
     ui.label("In reach {current.amber_in_reach()}")
     ui.label("Ways in {ground.ways_in(current.terrain).size}")
   }))
 }
 
+fn figure_gap(columns: Int) -> Size {
+  if columns >= roomy_columns { 3 } else { 2 }
+}
+
+fn stage_label(current: Game) {
+  ui.label("Mountain {current.stage} of {season.mountain_count}", style: heading)
+}
+
 fn camp_status(current: Game) {
-  ui.row(gap: 2, () => {
-    if current.is_spent() {
-      trips = current.trips_begun.with_noun("trip", "trips")
-      ui.label(
-        "No amber is in reach. {current.banked} in {trips}: {verdict(current)}",
-        style: heading,
-      )
-    } else {
-      ui.label("At camp. Choose a way in for trip {current.trips_begun + 1}.")
+  ui.with_size(height: :fit, (columns, _) => ui.column(() => {
+    if columns < roomy_columns {
+      ui.row(gap: 2, () => {
+        stage_label(current)
+        record_label(current)
+        best_season_label(current)
+      })
+
+      return camp_prompt(current)
     }
 
-    ui.spacer()
-    if current.record > 0 { ui.label("Record {current.record}", style: muted) }
-  })
+    ui.row(gap: 2, () => {
+      stage_label(current)
+      ui.spacer()
+      record_label(current)
+    })
+
+    ui.row(gap: 2, () => {
+      camp_prompt(current, width: :fill)
+      best_season_label(current)
+    })
+  }))
+}
+
+fn record_label(current: Game) {
+  if current.record > 0 { ui.label("Record {current.record}", style: muted) }
+}
+
+fn best_season_label(current: Game) {
+  if current.best_season is some(score) { ui.label("Best season {score}", style: muted) }
+}
+
+fn camp_prompt(current: Game, width: ui.Length = :fit) {
+  if not current.is_spent() {
+    return ui.label("At camp. Choose a way in for trip {current.trips_begun + 1}.", width: width)
+  }
+
+  trips = current.trips_begun.with_noun("trip", "trips")
+  ui.label(
+    "No amber is in reach. {current.banked} in {trips}: {verdict(current)}",
+    style: heading,
+    width: width,
+  )
 }
 
 // Judges a haul by its share of all the amber that the mountain had.
@@ -98,7 +137,8 @@ fn verdict(current: Game) -> Str {
   }
 }
 
-fn trip_status(trip: Trip, escape: Escape) {
+fn trip_status(current: Game, trip: Trip, escape: Escape) {
+  stage_label(current)
   ui.with_size(height: :fit, (columns, _) => {
     if columns < roomy_columns { return ui.column(() => trip_figures(trip, escape)) }
     ui.row(() => trip_figures(trip, escape))
@@ -132,7 +172,7 @@ fn camp_keys(edit state: App) {
   key_line([
     ("←→", "choose"),
     ("Enter", "go in"),
-    ("n", "new mountain"),
+    ("n", if state.game.is_last_mountain() { "end season" } else { "new mountain" }),
     ("?", "help"),
     ("q", "quit"),
   ])
@@ -168,6 +208,11 @@ fn key_line(keys: [(Str, Str)]) {
 fn show_dialog(edit state: App, dialog: Dialog) {
   match dialog {
     :help => show_help(edit state)
+    :leave_mountain if state.game.is_last_mountain() => ask(
+      edit state,
+      "End the season?",
+      "Your purse of {state.game.purse()} is your score. The next season starts with nothing.",
+    )
     :leave_mountain =>
       ask(edit state, "Leave for a new mountain?", "You can never come back to this one.")
     :give_up =>

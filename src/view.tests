@@ -66,7 +66,7 @@ test "a screen of any size can be drawn" (columns: u8, rows: u8) {
 test "amber goes into the sack, and then to camp" {
   var state = app_on(" .*..H")
   expect type_keys(edit state, enter + "d").contains("Sack 3")
-  expect type_keys(edit state, "aa").contains("Amber at camp 3")
+  expect type_keys(edit state, "aa").contains("Purse 3   Haul 3")
 }
 
 test "props and clamps show in their cells, and a pinched vein looks different" {
@@ -96,7 +96,7 @@ test "a spent mountain gives its verdict, and a new one needs a yes" {
   expect type_keys(edit state, enter + "daa").contains("3 in 1 trip: a master's haul.")
   expect type_keys(edit state, enter + "adnn").contains("Ways in 0")
   screen = type_keys(edit state, "ny")
-  expect screen.contains("Ways in 9") and screen.contains("Record 3")
+  expect screen.contains("Ways in 7") and screen.contains("Record 3")
 }
 
 test "after a trip, the player watches the tunnel close" {
@@ -166,7 +166,8 @@ test "Esc says no to giving up, and to leaving the mountain" {
 test "a miner who's caught is told what they lost" {
   var state = app_on(" .*H")
   screen = type_keys(edit state, enter + "d" + ".".repeat(9))
-  expect screen.contains("like a splinter. You lose 3 in amber.") and screen.contains("at camp 0")
+  expect screen.contains("like a splinter. You lose 3 in amber.")
+    and screen.contains("Purse 0   Haul 0")
 }
 
 test "the question about giving up doesn't cut a count of 14 down to 1" {
