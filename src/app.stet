@@ -1,17 +1,19 @@
 // The state of the interface, and what the player can do to it.
 import ./game { Action, Game, Outcome }
+import ./gear { Tool }
 import ./grid { Direction, Spot }
 import ./ground { Terrain }
 import ./healing
 
 // What's on top of the map, and has the keyboard.
-pub type Dialog = help | give_up | leave_mountain
+pub type Dialog = help | store | give_up | leave_mountain
 
 pub type App {
   pub readonly game: Game,
   choice: Size = 0,  // which of the ways in is chosen, while the miner is at camp
   pub readonly message: Text = "",
-  pub warning: Text? = none,  // takes the place of the message while the game can't be saved
+  pub readonly receipt: Text = "",  // how the last purchase went, on this visit to the store
+  pub warning: Text? = none,        // takes the place of the message while the game can't be saved
   // After a trip, the map shows this in place of the game's terrain, until it has caught up.
   pub readonly replay: Terrain? = none,
   pub dialog: Dialog? = none,
@@ -65,6 +67,21 @@ pub fn App.act(edit self, action: Action) {
   }
 }
 
+pub fn App.open_store(edit self) {
+  if @game.trip is not none {
+    @message = "The store is back at camp."
+    return
+  }
+
+  @dialog = :store
+  @receipt = ""
+}
+
+pub fn App.buy(edit self, tool: Tool) {
+  @receipt = "You buy {tool.counted(tool.per_purchase)} for {tool.price}."
+  @game.buy(tool) catch refusal { @receipt = refusal.message }
+}
+
 // Shows one more turn of the healing that followed the last trip.
 pub fn App.advance_replay(edit self) {
   shown = @replay else return
@@ -77,7 +94,7 @@ pub fn App.confirm(edit self) {
   claim old @dialog == :leave_mountain or ground.keeps_scars(old @game.terrain, @game.terrain)
 
   match @dialog.take() else return {
-    :help => {}
+    :help | :store => {}
     :give_up => @act(:give_up)
     :leave_mountain => {
       score: Size? = if @game.is_last_mountain() { @game.purse() } else { none }

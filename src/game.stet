@@ -2,6 +2,7 @@
 import bytes { Bytes }
 import ./delay
 import ./forecast
+import ./gear { Pack, Tool }
 import ./generate
 import ./grid { Direction, Spot, spot_count }
 import ./ground { Amber, Terrain, Wound }
@@ -41,8 +42,12 @@ pub type Game {
   pub readonly record: Size = 0,  // the most that was banked from any earlier mountain
   pub readonly stage: Stage = 1,
   pub readonly earlier_hauls: Size = 0,  // all that was banked from this season's other mountains
+  pub readonly spent: Size = 0,          // all that the store has been paid this season
+  pub readonly pack: Pack = Pack {},
   pub readonly best_season: Size? = none,
 }
+  // The purse is never overdrawn.
+  claim @spent <= @earlier_hauls + @banked
   // The miner is never inside solid ground.
   claim if @trip is some(trip) { @terrain[trip.at] is :open(_) }
   // A scar is for ever.
@@ -94,6 +99,8 @@ pub table Refusal | message: Str {
   no_clamps       | "You have no clamps left."
   no_vein         | "To pinch a vein, dig into it and stand on it."
   vein_is_dry     | "This vein is already dry."
+  no_room         | "That wouldn't all fit in your pack."
+  too_dear        | "You can't pay for that."
 }
 
 pub fn Game.new(seed: u32, stage: Stage = 1) -> Game {
@@ -105,7 +112,17 @@ pub fn Game.on(take terrain: Terrain, take veins: Veins, seed: u32 = 0) -> Game 
   Game { seed, seen: lamp.by_daylight(terrain), terrain, veins }
 }
 
-pub fn Game.purse(self) -> Size { @earlier_hauls + @banked }
+pub fn Game.purse(self) -> Size { @earlier_hauls + @banked - @spent }
+
+// This takes no turn.
+pub fn Game.buy(edit self, tool: Tool) {
+  if @trip is not none { fail Refusal.underground }
+  if not @pack.has_room_to_buy(tool) { fail Refusal.no_room }
+  if @purse() < tool.price { fail Refusal.too_dear }
+
+  @spent += tool.price
+  @pack.add(tool, tool.per_purchase)
+}
 
 pub fn Game.is_last_mountain(self) -> Bool { @stage == season.mountain_count }
 
@@ -120,6 +137,8 @@ pub fn Game.next_mountain(self) -> Game {
     ..Game.new(seed, @stage + 1),
     record,
     earlier_hauls: @earlier_hauls + @banked,
+    spent: @spent,
+    pack: @pack,
     best_season: @best_season,
   }
 }

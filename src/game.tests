@@ -213,3 +213,23 @@ test "a chip is worth 1, a nugget 3, a lump 6 and a heartstone 15" {
 test "daylight shows the surface and the layer under it" {
   expect game_on(" ...H").seen.first_items(5) == [true, true, true, false, false]
 }
+
+test "a purchase that wouldn't all fit is refused, and so is one underground" {
+  var game = Game { ..game_on(" ..#H"), earlier_hauls: 9, spent: 6, pack: Pack { swings: 11 } }
+  expect game.buy(:swing) fails Refusal.no_room
+  game.buy(:clamp)
+  expect game.purse() == 0 and game.pack == Pack { swings: 11, clamps: 1 }
+  _ = game.play("")
+  expect game.buy(:prop) fails Refusal.underground
+}
+
+test "the pack holds 15 swings, 3 props, 2 clamps and an iron clamp, which cost 21" {
+  var game = Game { ..game_on(" ..#H"), earlier_hauls: 100 }
+  for tool in Tool.all {
+    for _ in 0..5 {
+      game.buy(tool) catch Refusal.no_room {}
+    }
+  }
+
+  expect game.pack == Pack { swings: 15, props: 3, clamps: 2, irons: 1 } and game.purse() == 79
+}

@@ -38,6 +38,20 @@ test "whatever was on the screen outlasts a power cut" {
   })
 }
 
+test "a purchase outlasts a kill with the store still open" {
+  scenarios.run(main.main, autostart: false, () => {
+    first = start_mountain(14)
+    press(first, "\rsapassssssawwdwwwwddww", "Purse 15")
+    press(first, "b122234", "You buy 1 iron clamp")
+    first.signal(:kill)
+    _ = first.wait_for_exit(5s)
+
+    second = start_mountain(14)
+    press(second, "", "Pack: 5 swings, 3 props, 1 clamp, 1 iron clamp")
+    expect screen(second).contains("Purse 1   Haul 15")
+  })
+}
+
 test "a second copy can't play the same mountain until the first has gone" {
   scenarios.run(main.main, autostart: false, () => {
     first = start_game()

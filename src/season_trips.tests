@@ -2,6 +2,7 @@
 import extra/term_ui as ui
 import ./app { App }
 import ./game { Game }
+import ./gear
 import ./save
 import ./view
 
@@ -10,6 +11,9 @@ const saved_before_seasons: [u8] = embed "samples/before_seasons.save"
 
 // This comes home with 15.
 const first_trip = "\rsapassssssawwdwwwwddww"
+
+const esc = "\x1b"
+const bought = "Pack: 5 swings, 3 props, 1 clamp, 1 iron clamp"
 
 // Returns the screen after these keys are typed, and any night has passed.
 fn type_keys(edit state: App, keys: Str) -> Text {
@@ -50,9 +54,66 @@ test "a season that scores nothing is still the best so far" {
   check(edit state, "ny".repeat(5), ["Best season 0"])
 }
 
+fn after_shopping() -> App {
+  var state = App.new(Game.new(14))
+  _ = type_keys(edit state, first_trip + "b122234" + esc)
+  state
+}
+
+test "the store shows each item's price and use, and sells nothing to an empty purse" {
+  var state = App.new(Game.new(14))
+  check(edit state, "b1", ["Purse 0", "Pack: empty", "You can't pay for that."])
+  check(edit state, "", [
+    "1    5 swings         2          15   Your pick digs further.",
+    "2    1 prop           1           3   Holds cells for 12 more turns.",
+    "3    1 clamp          3           2   Dries a vein until the trip ends.",
+    "4    1 iron clamp     6           1   Dries it through the night, too.",
+  ])
+
+  // No other key gets past the store, and the next visit starts afresh.
+  expect type_keys(edit state, "\rsny").contains("The store") and state.game == Game.new(14)
+  expect not type_keys(edit state, esc + "b").contains("can't pay")
+  check(edit state, esc + first_trip, ["Purse 15", "Haul 15", "In reach 118", "Ways in 8"])
+}
+
+test "buying lowers the purse but not the haul, and a refusal says why and changes nothing" {
+  var state = App.new(Game.new(14))
+  check(edit state, first_trip + "b122234", ["Purse 1", "Haul 15", bought])
+  check(edit state, "", ["You buy 1 iron clamp for 6."])
+  before = state.game
+  check(edit state, "2", ["That wouldn't all fit in your pack."])
+  check(edit state, "1", ["You can't pay for that."])
+  check(edit state, "4", ["That wouldn't all fit in your pack."])  // It's too dear as well.
+  check(edit state, esc, ["Purse 1", "Haul 15", bought, "b store"])
+  expect state.game == before and state.dialog is none
+}
+
+test "the store can't be opened underground" {
+  var state = App.new(Game.new(14))
+  check(edit state, first_trip + "\rb1", ["The store is back at camp.", "Purse 15"])
+  expect state.dialog is none
+}
+
+test "the pack comes along to each mountain, and a new season starts with nothing" {
+  var state = after_shopping()
+  check(edit state, "ny", ["Mountain 2 of 5", "Ways in 7", "In reach 172", "Purse 1", "Haul 0"])
+  check(edit state, "", ["Record 15", bought])
+  check(edit state, "ny", ["Mountain 3 of 5", "Ways in 5", "In reach 162"])
+  check(edit state, "ny", ["Mountain 4 of 5", "Ways in 4", "In reach 173"])
+  check(edit state, "ny", ["Mountain 5 of 5", "Ways in 3", "In reach 158", bought])
+
+  before = state.game
+  expect type_keys(edit state, "n").contains("End the season?")
+  expect not type_keys(edit state, "n").contains("End the season?") and state.game == before
+  check(edit state, "ny", ["The season is over, and you scored 1. A new one begins."])
+  check(edit state, "", ["Mountain 1 of 5", "Ways in 9", "In reach 181", "Purse 0", "Pack: empty"])
+  check(edit state, "", ["Record 15", "Best season 1"])
+}
+
 test "a save from before there were seasons opens as mountain 1, with its amber in the purse" {
   var state = App.new(save.decode(saved_before_seasons) else panic("the sample is whole"))
   check(edit state, "", ["Mountain 1 of 5", "Purse 15", "Haul 15"])
+  expect state.game.pack == gear.Pack {}
   check(edit state, "", ["Pick 19", "Props 3", "Clamps 2"])
 
   var replayed = App.new(Game.new(14))

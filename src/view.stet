@@ -9,6 +9,7 @@ import ./help
 import ./map { Scene }
 import ./routes { Escape }
 import ./season
+import ./store
 
 const replay_beat = 40ms
 
@@ -53,6 +54,7 @@ pub fn show(edit state: App) {
   }
 
   if state.replay is not none and ui.every("replay", replay_beat) { state.advance_replay() }
+  if ui.is_pressed(:char('b')) { state.open_store() }
   if ui.is_pressed(:char('?')) { state.dialog = :help }
   if ui.is_pressed(:char('q')) { ui.quit() }
   if state.dialog is some(dialog) { show_dialog(edit state, dialog) }
@@ -89,12 +91,13 @@ fn camp_status(current: Game) {
         best_season_label(current)
       })
 
+      ui.text(store.describe(current.pack))
       return camp_prompt(current)
     }
 
     ui.row(gap: 2, () => {
       stage_label(current)
-      ui.spacer()
+      ui.label(store.describe(current.pack), width: :fill)
       record_label(current)
     })
 
@@ -172,6 +175,7 @@ fn camp_keys(edit state: App) {
   key_line([
     ("←→", "choose"),
     ("Enter", "go in"),
+    ("b", "store"),
     ("n", if state.game.is_last_mountain() { "end season" } else { "new mountain" }),
     ("?", "help"),
     ("q", "quit"),
@@ -208,6 +212,7 @@ fn key_line(keys: [(Str, Str)]) {
 fn show_dialog(edit state: App, dialog: Dialog) {
   match dialog {
     :help => show_help(edit state)
+    :store => show_store(edit state)
     :leave_mountain if state.game.is_last_mountain() => ask(
       edit state,
       "End the season?",
@@ -227,6 +232,14 @@ fn show_help(edit state: App) {
     for key in [Key.escape, :enter, :char('?'), :char('q')] {
       if ui.is_pressed(key) { state.dialog = none }
     }
+  })
+}
+
+fn show_store(edit state: App) {
+  ui.dialog("store", "The store", width: dialog_width, gap: 1, () => {
+    store.show(edit state)
+    key_line([("1 to 4", "buy"), ("Esc", "back to camp")])
+    if ui.is_pressed(:escape) { state.dialog = none }
   })
 }
 
