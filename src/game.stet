@@ -21,7 +21,7 @@ pub type Swings = Int where 0 <= it <= swings_per_trip
 pub type Props = Int where 0 <= it <= props_per_trip
 pub type Clamps = Int where 0 <= it <= clamps_per_trip
 
-// Where the miner is, and what they're carrying.
+// Where the miner is, what's left of their free kit, and what they've found.
 pub data Trip {
   at: Spot,
   swings: Swings = swings_per_trip,
@@ -143,11 +143,39 @@ pub fn Game.next_mountain(self) -> Game {
   }
 }
 
-// The worth of the amber that a fresh pick could still get to.
+// How many of these the miner has on this trip, in the free kit and the pack together.
+pub fn Game.tools_left(self, tool: Tool) -> Size { (@trip?.free(tool) else 0) + @pack.count(tool) }
+
+fn Trip.free(self, tool: Tool) -> Size {
+  match tool {
+    :swing => @swings
+    :prop => @props
+    :clamp => @clamps
+    :iron => 0
+  }
+}
+
+// Returns the trip once it has used one of these, which comes from the pack only if the free kit
+// has none.
+fn Trip.after_using(self, tool: Tool, edit pack: Pack) -> Trip {
+  require @free(tool) + pack.count(tool) > 0
+
+  match tool {
+    :swing if @swings > 0 => Trip { ..self, swings: @swings - 1 }
+    :prop if @props > 0 => Trip { ..self, props: @props - 1 }
+    :clamp if @clamps > 0 => Trip { ..self, clamps: @clamps - 1 }
+    else => {
+      pack.add(tool, -1)
+      self
+    }
+  }
+}
+
+// The worth of the amber that a fresh pick, and the swings in the pack, could still get to.
 pub fn Game.amber_in_reach(self) -> Int {
   costs = routes.swings_to_reach(@terrain)
   grid
-    .spots_where(spot => costs[spot] is some(swings) and swings <= swings_per_trip)
+    .spots_where(spot => costs[spot] is some(swings) and swings <= swings_per_trip + @pack.swings)
     .sum(spot => @terrain[spot].worth())
 }
 
@@ -175,9 +203,14 @@ pub fn Game.act(edit self, action: Action) -> Outcome {
     @lost == old @lost
   }
 
+  // Walking out keeps what's left of the pack. Being caught or giving up loses all of it.
+  claim if succeeds and @trip is none {
+    @pack == if result is :came_home(_) { old @pack } else { Pack {} }
+  }
+
   // While the trip goes on, each action takes one turn and does only what it's for.
   claim if succeeds and @trip is some(trip) {
-    rules.is_one_turn(old self, action, self) and rules.is_paid_for(old self, action, trip)
+    rules.is_one_turn(old self, action, self) and rules.is_paid_for(old self, action, trip, @pack)
   }
 
   // Waiting is just what the countdowns forecast.
@@ -235,7 +268,7 @@ pub fn Game.act(edit self, action: Action) -> Outcome {
     :wait => @pass_turn()
     :prop => @prop()
     :pinch => @pinch()
-    :give_up => :gave_up(@end_trip(keeps_sack: false))
+    :give_up => :gave_up(@end_trip(walks_out: false))
   }
 }
 
@@ -253,7 +286,7 @@ fn Game.enter(edit self, way: Spot) -> Outcome {
 fn Game.step(edit self, direction: Direction) -> Outcome {
   trip = @current_trip()
   to = grid.beside(trip.at, direction) else fail Refusal.stone
-  if @terrain[to] is :sky { :came_home(@end_trip(keeps_sack: true)) } else { @advance(trip, to) }
+  if @terrain[to] is :sky { :came_home(@end_trip(walks_out: true)) } else { @advance(trip, to) }
 }
 
 // Moves the miner into this spot, and digs it out if need be.
@@ -268,9 +301,14 @@ fn Game.advance(edit self, trip: Trip, to: Spot) -> Outcome {
     :heart => fail Refusal.heart
     :open(_) => @trip = Trip { ..trip, at: to }
     :rock | :amber(_) => {
-      if trip.swings == 0 { fail Refusal.blunt_pick }
+      if trip.swings + @pack.swings == 0 { fail Refusal.blunt_pick }
+      @trip = Trip {
+        ..trip.after_using(:swing, edit @pack),
+        at: to,
+        sack: trip.sack + cell.worth(),
+      }
+
       @terrain[to] = :open(Wound {})
-      @trip = Trip { ..trip, at: to, swings: trip.swings - 1, sack: trip.sack + cell.worth() }
     }
   }
 
@@ -285,9 +323,9 @@ fn Game.prop(edit self) -> Outcome {
   claim if succeeds { is_no_worse_than_waiting(old self, self) }
 
   trip = @current_trip()
-  if trip.props == 0 { fail Refusal.no_props }
+  if @tools_left(:prop) == 0 { fail Refusal.no_props }
 
-  @trip = Trip { ..trip, props: trip.props - 1 }
+  @trip = trip.after_using(:prop, edit @pack)
   @terrain = ground.propped_around(@terrain, trip.at)
   proof delay.lags_a_turn_later(@terrain, @veins, old @terrain, old @veins)
   @pass_turn()
@@ -299,9 +337,9 @@ fn Game.pinch(edit self) -> Outcome {
   trip = @current_trip()
   if @veins.index_at(trip.at) is none { fail Refusal.no_vein }
   if not @veins.working()[trip.at] { fail Refusal.vein_is_dry }
-  if trip.clamps == 0 { fail Refusal.no_clamps }
+  if @tools_left(:clamp) == 0 { fail Refusal.no_clamps }
 
-  @trip = Trip { ..trip, clamps: trip.clamps - 1 }
+  @trip = trip.after_using(:clamp, edit @pack)
   @veins.pinch(trip.at)
   proof delay.lags_a_turn_later(@terrain, @veins, old @terrain, old @veins)
   @pass_turn()
@@ -311,15 +349,21 @@ fn Game.pinch(edit self) -> Outcome {
 fn Game.pass_turn(edit self) -> Outcome {
   trip = @current_trip()
   healed = healing.knit(@terrain, @veins)
-  if healed[trip.at] is :scar { return :caught(@end_trip(keeps_sack: false)) }
+  if healed[trip.at] is :scar { return :caught(@end_trip(walks_out: false)) }
   @terrain = healed
   :carried_on
 }
 
 // Returns the sack's worth. The clamps then slip, and the mountain has all night to finish healing.
-fn Game.end_trip(edit self, keeps_sack: Bool) -> Size {
+fn Game.end_trip(edit self, walks_out: Bool) -> Size {
   sack = @current_trip().sack
-  if keeps_sack { @banked += sack } else { @lost += sack }
+  if walks_out {
+    @banked += sack
+  } else {
+    @lost += sack
+    @pack = Pack {}
+  }
+
   @trip = none
   @veins.release()
   @terrain = healing.settle(@terrain, @veins)

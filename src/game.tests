@@ -223,6 +223,8 @@ test "a purchase that wouldn't all fit is refused, and so is one underground" {
   expect game.buy(:prop) fails Refusal.underground
 }
 
+const full_pack = Pack { swings: 15, props: 3, clamps: 2, irons: 1 }
+
 test "the pack holds 15 swings, 3 props, 2 clamps and an iron clamp, which cost 21" {
   var game = Game { ..game_on(" ..#H"), earlier_hauls: 100 }
   for tool in Tool.all {
@@ -231,5 +233,64 @@ test "the pack holds 15 swings, 3 props, 2 clamps and an iron clamp, which cost 
     }
   }
 
-  expect game.pack == Pack { swings: 15, props: 3, clamps: 2, irons: 1 } and game.purse() == 79
+  expect game.pack == full_pack and game.purse() == 79
+}
+
+// A dry road of 51 cells, which doubles back, with the heart walled off below it.
+fn long_road() -> Text {
+  " {".".repeat(25)}\n{"#".repeat(25)}.\n#{".".repeat(25)}\n\nH"
+}
+
+fn equipped_on(picture: Str) -> Game {
+  Game { ..game_on(picture), earlier_hauls: 22, spent: 21, pack: full_pack }
+}
+
+test "the pack's swings are used after the free twenty, and walking out keeps the rest" {
+  var game = equipped_on(long_road())
+  _ = game.play(">".repeat(19))
+  expect game.tools_left(:swing) == 15 and game.pack == full_pack
+  _ = game.play(">>")
+  expect game.tools_left(:swing) == 13
+
+  var leaver = copy game
+  expect leaver.play("<".repeat(22)) is :came_home(0)
+  expect leaver.pack == Pack { ..full_pack, swings: 13 }
+  expect leaver.play("") is :carried_on and leaver.tools_left(:swing) == 33
+
+  expect game.play(">>>vv<<<<<<<<") is :carried_on
+  expect game.play("<") fails Refusal.blunt_pick
+}
+
+test "the pack's props and clamps are used after the free ones" {
+  var game = equipped_on(" =======H")
+  _ = game.play("c>c>ppp")
+  expect game.pack == full_pack
+  _ = game.play("cp")
+  expect game.pack == Pack { ..full_pack, props: 2, clamps: 1 }
+  expect game.play(">c>c") fails Refusal.no_clamps
+  expect game.play("pp") is :carried_on
+  expect game.play("p") fails Refusal.no_props
+}
+
+test "being caught or giving up loses the pack, but not the purse" {
+  var game = equipped_on(" .H")
+  expect game.play(each(".........", "g")) is :caught(0) | :gave_up(0)
+  expect game.pack == Pack {} and game.purse() == 1
+}
+
+test "the swings that are still in the pack bring more amber into reach" {
+  var game = Game { ..game_on(" {".".repeat(20)}*..*\n\nH"), earlier_hauls: 2 }
+  expect game.is_spent()
+  game.buy(:swing)
+  expect game.amber_in_reach() == 6 and not game.is_spent()
+}
+
+test "swings that have been used no longer count toward what's in reach" {
+  // Digging the road brings the amber under it no nearer.
+  var game = equipped_on("{long_road()}\n\n {".".repeat(22)}*")
+  _ = game.act(:enter(1))
+  _ = game.play(">".repeat(24) + "vv<<<<<")
+  expect game.pack.swings == 3 and game.amber_in_reach() == 3
+  _ = game.play("<")
+  expect game.amber_in_reach() == 0
 }

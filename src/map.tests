@@ -1,5 +1,7 @@
 import colors { ColorSupport }
+import random
 import ./game { Game }
+import ./gear
 import ./generate
 import ./healing
 import ./sketch
@@ -29,12 +31,34 @@ test "a count is drawn whole, whatever else is in its cell" {
   expect scene.open_tile(spot, wound).text == "{mark} ∞"
 }
 
-// A longer count would be cut short by the next cell. Only this trip's cuts can have a count, and
-// at worst they close one after another at the slowest pace, with each prop holding up five of
-// them.
-test "no count can have more than three digits" {
-  slowest_cut = Wound {}.gap.ceil_div(healing.pace(sap.dry - 1))
-  expect game.swings_per_trip * slowest_cut + game.props_per_trip * 5 * ground.prop_turns < 1000
+// The most turns that a cut can last once it has a wall this far from a vein. Props don't add up.
+fn longest_wait(wall: sap.Distance) -> Int {
+  Wound {}.gap.ceil_div(healing.pace(wall)) + ground.prop_turns
+}
+
+// At worst, the open cells of the working veins close one after another, outward from the heart.
+// Each layer around the veins then has a fed wall as soon as the layer inside it has closed.
+fn longest_count(open_vein_cells: Int) -> Int {
+  open_vein_cells * longest_wait(0) + List.filled_by(sap.dry, wall => longest_wait(wall)).sum()
+}
+
+// A longer count would be cut short by the next cell. The night closes every cell of a working
+// vein, and no clamp slips during a trip, so only this trip's cuts can have opened one.
+test "no count can have more than three digits, even with a full pack" {
+  expect longest_count(game.swings_per_trip + gear.Tool.swing.room) < 1000
+}
+
+test "no count is longer than the open cells of the veins allow" (seed: u32, percent: u8) {
+  (grown, veins) = generate.mountain(seed)
+  var terrain: Terrain = copy grown, rng = random.new(seed)
+  for edit cell in terrain {
+    if cell.is_passable() and rng.below(100) < percent {
+      cell = :open(Wound { support: ground.prop_turns })
+    }
+  }
+
+  limit = longest_count(veins.segments.count(segment => terrain[segment.spot] is :open(_)))
+  expect forecast.countdowns(terrain, veins).all(count => (count else 0) <= limit)
 }
 
 // Returns each row of the map, as cells of three columns.

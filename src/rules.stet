@@ -3,6 +3,7 @@
 // program.
 import ./forecast
 import ./game { Action, Game, Trip }
+import ./gear { Pack }
 import ./grid { Spot, spot_count }
 import ./ground { Terrain, Wound }
 import ./healing
@@ -31,7 +32,7 @@ pub spec fn is_clamp_too_late(game: Game) -> Bool {
   }
 }
 
-// The trip that the action belongs to. One that's about to begin has a full set of tools.
+// The trip that the action belongs to. One that's about to begin has a whole free kit.
 spec fn trip_of(game: Game, action: Action) -> Trip? {
   if action is :enter(way) { Trip { at: way } } else { game.trip }
 }
@@ -43,11 +44,11 @@ pub spec fn is_allowed(game: Game, action: Action) -> Bool {
     :enter(_) => false
     :step(direction) => grid.beside(trip.at, direction) is some(to) and match game.terrain[to] {
       :sky | :open(_) => true
-      :rock | :amber(_) => trip.swings > 0
+      :rock | :amber(_) => trip.swings > 0 or game.pack.swings > 0
       :stone | :heart | :scar => false
     }
-    :prop => trip.props > 0
-    :pinch => trip.clamps > 0 and game.veins.works_at(trip.at)
+    :prop => trip.props > 0 or game.pack.props > 0
+    :pinch => (trip.clamps > 0 or game.pack.clamps > 0) and game.veins.works_at(trip.at)
     :wait | :give_up => true
   }
 }
@@ -70,12 +71,21 @@ pub spec fn is_one_turn(before: Game, action: Action, after: Game) -> Bool {
     }
 }
 
+// Whether one tool has gone if it was needed, and none otherwise. Each pair is what's in the free
+// kit and in the pack, and the free kit is used first.
+spec fn is_drawn(before: (Int, Int), is_needed: Bool, after: (Int, Int)) -> Bool {
+  (free, packed) = before
+  after
+    == if not is_needed { before } else if free > 0 { (free - 1, packed) } else { (0, packed - 1) }
+}
+
 // Whether the action used up just the tool that it needs, and any amber that it dug is in the sack.
-pub spec fn is_paid_for(before: Game, action: Action, after: Trip) -> Bool {
-  cell = before.terrain[after.at]
+pub spec fn is_paid_for(before: Game, action: Action, after: Trip, pack: Pack) -> Bool {
+  (cell, packed) = (before.terrain[after.at], before.pack)
   trip_of(before, action) is some(trip)
-    and after.swings == trip.swings - (if cell is :open(_) { 0 } else { 1 })
-    and after.props == trip.props - (if action is :prop { 1 } else { 0 })
-    and after.clamps == trip.clamps - (if action is :pinch { 1 } else { 0 })
+    and is_drawn((trip.swings, packed.swings), cell is not :open(_), (after.swings, pack.swings))
+    and is_drawn((trip.props, packed.props), action is :prop, (after.props, pack.props))
+    and is_drawn((trip.clamps, packed.clamps), action is :pinch, (after.clamps, pack.clamps))
+    and pack.irons == packed.irons
     and after.sack == trip.sack + cell.worth()
 }

@@ -143,16 +143,23 @@ fn verdict(current: Game) -> Str {
 fn trip_status(current: Game, trip: Trip, escape: Escape) {
   stage_label(current)
   ui.with_size(height: :fit, (columns, _) => {
-    if columns < roomy_columns { return ui.column(() => trip_figures(trip, escape)) }
-    ui.row(() => trip_figures(trip, escape))
+    gap = figure_gap(columns)
+    if columns < roomy_columns {
+      return ui.column(() => trip_figures(current, trip, escape, gap))
+    }
+
+    ui.row(() => trip_figures(current, trip, escape, gap))
   })
 }
 
-fn trip_figures(trip: Trip, escape: Escape) {
-  ui.label(
-    "Pick {trip.swings}   Props {trip.props}   Clamps {trip.clamps}   Sack {trip.sack}",
-    width: :fill,
-  )
+fn trip_figures(current: Game, trip: Trip, escape: Escape, gap: Size) {
+  ui.row(width: :fill, gap: gap, () => {
+    ui.label("Pick {current.tools_left(:swing)}")
+    ui.label("Props {current.tools_left(:prop)}")
+    ui.label("Clamps {current.tools_left(:clamp)}")
+    ui.label("Sack {trip.sack}")
+  })
+
   (advice, spare_turns) = describe_escape(escape)
   ui.label("Way out: {advice}", style: Style { color: map.urgency(spare_turns), bold: true })
 }
@@ -220,8 +227,11 @@ fn show_dialog(edit state: App, dialog: Dialog) {
     )
     :leave_mountain =>
       ask(edit state, "Leave for a new mountain?", "You can never come back to this one.")
-    :give_up =>
-      ask(edit state, "Give up this trip?", "The mountain will spit you out, and keep your sack.")
+    :give_up => ask(
+      edit state,
+      "Give up this trip?",
+      "The mountain will spit you out, and keep your sack and your pack.",
+    )
   }
 }
 
