@@ -54,21 +54,17 @@ pub type Game {
   claim every method { ground.keeps_scars(old @terrain, @terrain) }
   // Amber is never made up or mislaid.
   claim every method { all_amber(self) == all_amber(old self) }
-  // However a trip ends, the night follows.
+  // However a trip ends, the night follows, and everything that can heal does.
   claim every method {
-    if old @trip is not none and @trip is none { is_morning_after(old self, self) }
+    if old @trip is not none and @trip is none {
+      healing.has_settled(old @terrain, @veins, @terrain)
+    }
   }
 
 pub Game is Bytes { is_saved = true }
 
 spec fn all_amber(game: Game) -> Int {
   ground.buried_worth(game.terrain) + (game.trip?.sack else 0) + game.banked + game.lost
-}
-
-// The clamps have slipped, and then everything that can heal has healed.
-spec fn is_morning_after(evening: Game, morning: Game) -> Bool {
-  morning.veins.is_release_of(evening.veins)
-    and healing.has_settled(evening.terrain, morning.veins, morning.terrain)
 }
 
 // For as long as the trip goes on, the mountain heals no sooner than if the miner had waited.
@@ -82,7 +78,7 @@ spec fn is_no_worse_than_waiting(before: Game, after: Game) -> Bool {
     )
 }
 
-pub type Action = enter(Spot) | step(Direction) | wait | prop | pinch | give_up
+pub type Action = enter(Spot) | step(Direction) | wait | prop | pinch | pinch_with_iron | give_up
 
 // The three that end a trip say what its sack was worth.
 pub type Outcome = carried_on | found(Amber) | came_home(Size) | caught(Size) | gave_up(Size)
@@ -97,6 +93,7 @@ pub table Refusal | message: Str {
   blunt_pick      | "Your pick is blunt. Only open tunnel will get you out now."
   no_props        | "You have no props left."
   no_clamps       | "You have no clamps left."
+  no_iron         | "You have no iron clamp."
   no_vein         | "To pinch a vein, dig into it and stand on it."
   vein_is_dry     | "This vein is already dry."
   no_room         | "That wouldn't all fit in your pack."
@@ -208,6 +205,9 @@ pub fn Game.act(edit self, action: Action) -> Outcome {
     @pack == if result is :came_home(_) { old @pack } else { Pack {} }
   }
 
+  // However a trip ends, the only clamp that holds through the night is an iron one from that trip.
+  claim if succeeds and @trip is none { rules.is_nightfall(old self, action, @veins) }
+
   // While the trip goes on, each action takes one turn and does only what it's for.
   claim if succeeds and @trip is some(trip) {
     rules.is_one_turn(old self, action, self) and rules.is_paid_for(old self, action, trip, @pack)
@@ -245,13 +245,15 @@ pub fn Game.act(edit self, action: Action) -> Outcome {
   }
 
   // Without a prop or a clamp, nobody outstays a count.
-  claim if succeeds and action is not :prop | :pinch and rules.is_too_late(old self, action) {
+  claim if succeeds
+      and action is not :prop | :pinch | :pinch_with_iron
+      and rules.is_too_late(old self, action) {
     result is :caught(_)
   }
 
   // A clamp saves the miner if, and only if, it slows their walls enough.
-  claim if succeeds and action is :pinch {
-    rules.is_clamp_too_late(old self) == (result is :caught(_))
+  claim if succeeds and rules.clamp_set_by(action) is some(clamp) {
+    rules.is_clamp_too_late(old self, clamp) == (result is :caught(_))
   }
 
   // Otherwise a trip ends only when the miner walks out or gives up.
@@ -267,7 +269,8 @@ pub fn Game.act(edit self, action: Action) -> Outcome {
     :step(direction) => @step(direction)
     :wait => @pass_turn()
     :prop => @prop()
-    :pinch => @pinch()
+    :pinch => @pinch(is_iron: false)
+    :pinch_with_iron => @pinch(is_iron: true)
     :give_up => :gave_up(@end_trip(walks_out: false))
   }
 }
@@ -331,16 +334,19 @@ fn Game.prop(edit self) -> Outcome {
   @pass_turn()
 }
 
-fn Game.pinch(edit self) -> Outcome {
+fn Game.pinch(edit self, is_iron: Bool) -> Outcome {
   claim if succeeds { is_no_worse_than_waiting(old self, self) }
 
   trip = @current_trip()
   if @veins.index_at(trip.at) is none { fail Refusal.no_vein }
   if not @veins.working()[trip.at] { fail Refusal.vein_is_dry }
-  if @tools_left(:clamp) == 0 { fail Refusal.no_clamps }
+  tool: Tool = if is_iron { :iron } else { :clamp }
+  if @tools_left(tool) == 0 {
+    fail if is_iron { Refusal.no_iron } else { Refusal.no_clamps }
+  }
 
-  @trip = trip.after_using(:clamp, edit @pack)
-  @veins.pinch(trip.at)
+  @trip = trip.after_using(tool, edit @pack)
+  @veins.pinch(trip.at, if is_iron { :iron } else { :plain })
   proof delay.lags_a_turn_later(@terrain, @veins, old @terrain, old @veins)
   @pass_turn()
 }
@@ -354,7 +360,8 @@ fn Game.pass_turn(edit self) -> Outcome {
   :carried_on
 }
 
-// Returns the sack's worth. The clamps then slip, and the mountain has all night to finish healing.
+// Returns the sack's worth. The clamps then slip, all but a new iron one, and the mountain has all
+// night to finish healing.
 fn Game.end_trip(edit self, walks_out: Bool) -> Size {
   sack = @current_trip().sack
   if walks_out {

@@ -10,6 +10,7 @@ table action_for(key: Char) -> Action {
   '>'  => :step(:right)
   'p'  => :prop
   'c'  => :pinch
+  'i'  => :pinch_with_iron
   'g'  => :give_up
   else => :wait
 }
@@ -100,7 +101,9 @@ test "a pick lasts twenty swings, and a miner who's stuck can give up" {
 
 test "the miner has to be in the right place to act" {
   var game = game_on(" ..H")
-  expect game.act(each(Action.wait, :prop, :pinch, :give_up, :step(:left))) fails Refusal.at_camp
+  expect game.act(
+    each(Action.wait, :prop, :pinch, :pinch_with_iron, :give_up, :step(:left))
+  ) fails Refusal.at_camp
   _ = game.play("")
   expect game.act(:enter(1)) fails Refusal.underground
 }
@@ -293,4 +296,53 @@ test "swings that have been used no longer count toward what's in reach" {
   expect game.pack.swings == 3 and game.amber_in_reach() == 3
   _ = game.play("<")
   expect game.amber_in_reach() == 0
+}
+
+test "an iron clamp goes where a clamp can, and neither stands in for the other" {
+  var game = equipped_on(" .====H")
+  expect game.play("i") fails Refusal.no_vein
+  expect game.play(">ci") fails Refusal.vein_is_dry
+  expect game.play(">i>i") fails Refusal.no_iron
+  expect game.tools_left(:clamp) == 3 and game.tools_left(:iron) == 0
+}
+
+// Once it's clamped beside the heart, the heart's own sap closes just the last five cells.
+const long_vein = " ==========H"
+
+test "an iron clamp holds for one night, however its trip and the next one end" {
+  var game = equipped_on(long_vein)
+  _ = game.play(">>>>>>>>>i")
+  _ = game.play(each("<".repeat(10), "g", ".".repeat(8)))
+  expect game.trip is none and game.veins.clamp_at(10) == :worn_iron
+  expect sketch.with_scars(long_vein, game.terrain) == " =====XXXXXH"
+
+  // It holds all through the next trip, though its cell is scar.
+  expect game.play(".".repeat(50)) is :carried_on and game.counts().all(count => count is none)
+  _ = game.play(each("<", "g"))
+  expect game.veins == sketch.veins_of(long_vein)
+  expect sketch.with_scars(long_vein, game.terrain) == " XXXXXXXXXXH"
+}
+
+test "an iron clamp that's set too late to save the miner still holds through the night" {
+  var game = equipped_on(long_vein)
+  expect game.play(">>>>>>>>>........i") is :caught(0)
+  expect game.veins.clamp_at(10) == :worn_iron and game.pack == Pack {}
+  expect sketch.with_scars(long_vein, game.terrain) == " =====XXXXXH"
+}
+
+test "a clamp slips at night even if it's nearer the heart than an iron one" {
+  var game = equipped_on(long_vein)
+  _ = game.play(">>>>>i>>>>cg")
+  expect game.veins.clamp_at(10) is none and game.veins.clamp_at(6) == :worn_iron
+  expect sketch.with_scars(long_vein, game.terrain) == " =XXXXXXXXXH"
+}
+
+test "a second iron clamp has a night of its own, and doesn't lengthen the first one's" {
+  var game = Game { ..equipped_on(" =H= "), earlier_hauls: 27 }
+  _ = game.play("i<")
+  game.buy(:iron)
+  _ = game.play("i")
+  expect (game.veins.clamp_at(1), game.veins.clamp_at(3)) == (:worn_iron, :iron)
+  _ = game.play(">")
+  expect (game.veins.clamp_at(1), game.veins.clamp_at(3)) == (none, :worn_iron)
 }

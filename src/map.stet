@@ -6,9 +6,10 @@ import ./grid { Direction, Spot }
 import ./ground { Amber, Terrain, Wound }
 import ./lamp { Seen }
 import ./sap
-import ./veins { Veins }
+import ./veins { Clamp, Veins }
 
 pub const cell_columns = 3
+const iron_mark = "Ø"
 const snow_line = 5
 const tree_line = 12
 
@@ -19,6 +20,7 @@ const scar_tissue: Color = :rgb(96, 62, 92)
 const boulder_gray: Color = :numbered(242)
 const dry_gray: Color = :rgb(150, 150, 170)
 const signpost_green: Color = :rgb(130, 220, 140)
+const iron_white: Color = :rgb(235, 240, 255)
 const sap_red: Color = :rgb(240, 70, 90)
 
 // The ground is flushed where it's near a working vein.
@@ -81,6 +83,7 @@ pub fn legend() -> List<(Run, Text)> {
     (tile(" 12", urgency(12), floor), "turns left"),
     (tile("  ∞", urgency(none), floor), "no sap: stays open"),
     (tile("Π×~", urgency(12), floor), "prop, clamp, vein"),
+    (tile(" {iron_mark} ", iron_white, floor), "iron clamp"),
   ]
   for amber in Amber.all {
     entries.push((amber_tile(amber, soil), "{amber.name}: {amber.worth}"))
@@ -150,6 +153,8 @@ fn Scene.tile_at(self, spot: Spot) -> Run {
     :sky => @sky_tile(spot)
     :stone => tile("███", stone_color(@terrain, spot), night)
     :heart => heart_tile
+    :scar if @veins.clamp_at(spot) is some(:iron | :worn_iron) =>
+      tile("╳{iron_mark}╳", iron_white, scar_tissue)
     :scar if @has_vein(spot) => @scarred_vein_tile(spot)
     :scar => scar_tile
     :rock if @has_vein(spot) => @vein_tile(spot, background)
@@ -205,7 +210,7 @@ table arrow(direction: Direction) -> Str {
 fn Scene.open_tile(self, spot: Spot, wound: Wound) -> Run {
   countdown = @countdowns[spot]
   count = if countdown is some(turns) { "{turns}".pad_start(2) } else { " ∞" }
-  mark = mark_for(spot == @miner, @veins.is_pinched_at(spot), wound.support > 0, @has_vein(spot))
+  mark = mark_for(spot == @miner, @veins.clamp_at(spot), wound.support > 0, @has_vein(spot))
   fills_cell = count.char_count() >= cell_columns
 
   // The floor is checkered, to show where each cell begins.
@@ -222,12 +227,13 @@ fn Scene.open_tile(self, spot: Spot, wound: Wound) -> Run {
   }
 }
 
-table mark_for(has_miner: Bool, has_clamp: Bool, has_prop: Bool, has_vein: Bool) -> Str {
-  true | _    | _    | _    => "@"
-  _    | true | _    | _    => "×"
-  _    | _    | true | _    => "Π"
-  _    | _    | _    | true => "~"
-  _    | _    | _    | _    => " "
+table mark_for(has_miner: Bool, clamp: Clamp?, has_prop: Bool, has_vein: Bool) -> Str {
+  true | _            | _    | _    => "@"
+  _    | some(:plain) | _    | _    => "×"
+  _    | some(_)      | _    | _    => iron_mark
+  _    | _            | true | _    => "Π"
+  _    | _            | _    | true => "~"
+  _    | _            | _    | _    => " "
 }
 
 pub table urgency(turns: Size?) -> Color {

@@ -7,14 +7,14 @@ import ./gear { Pack }
 import ./grid { Spot, spot_count }
 import ./ground { Terrain, Wound }
 import ./healing
-import ./veins { Veins }
+import ./veins { Clamp, Segment, Veins }
 
 // The cell that the miner means to be in when the turn ends.
 pub spec fn destination(game: Game, action: Action) -> Spot? {
   match action {
     :enter(way) => way
     :step(direction) => grid.beside(try game.trip?.at, direction)
-    :wait | :prop | :pinch => game.trip?.at
+    :wait | :prop | :pinch | :pinch_with_iron => game.trip?.at
     :give_up => none
   }
 }
@@ -24,10 +24,18 @@ pub spec fn is_too_late(game: Game, action: Action) -> Bool {
   destination(game, action) is some(to) and forecast.is_last_turn(game.terrain, game.veins, to)
 }
 
-// Whether the miner's cell would close this turn even with a clamp on it.
-pub spec fn is_clamp_too_late(game: Game) -> Bool {
+pub spec fn clamp_set_by(action: Action) -> Clamp? {
+  match action {
+    :pinch => :plain
+    :pinch_with_iron => :iron
+    else => none
+  }
+}
+
+// Whether the miner's cell would close this turn even with this clamp on it.
+pub spec fn is_clamp_too_late(game: Game, clamp: Clamp) -> Bool {
   game.trip is some(trip) and any clamped: Veins {
-    clamped.adds_clamp(game.veins, trip.at)
+    clamped.adds_clamp(game.veins, trip.at, clamp)
       and forecast.is_last_turn(game.terrain, clamped, trip.at)
   }
 }
@@ -49,6 +57,7 @@ pub spec fn is_allowed(game: Game, action: Action) -> Bool {
     }
     :prop => trip.props > 0 or game.pack.props > 0
     :pinch => (trip.clamps > 0 or game.pack.clamps > 0) and game.veins.works_at(trip.at)
+    :pinch_with_iron => game.pack.irons > 0 and game.veins.works_at(trip.at)
     :wait | :give_up => true
   }
 }
@@ -64,10 +73,25 @@ pub spec fn is_one_turn(before: Game, action: Action, after: Game) -> Bool {
   after.trip is some(trip)
     and destination(before, action) == trip.at
     and after.terrain == healing.knit(worked(before.terrain, action, trip.at), after.veins)
-    and if action is :pinch {
-      after.veins.adds_clamp(before.veins, trip.at)
+    and if clamp_set_by(action) is some(clamp) {
+      after.veins.adds_clamp(before.veins, trip.at, clamp)
     } else {
       after.veins == before.veins
+    }
+}
+
+// Whether these are the veins for the night after a trip that this action has ended. An iron clamp
+// from that trip holds and is worn, even if it was set on the last turn. Every other clamp has
+// gone.
+pub spec fn is_nightfall(before: Game, action: Action, night: Veins) -> Bool {
+  night.segments.size == before.veins.segments.size
+    and every index, segment in before.veins.segments {
+      is_just_set =
+        action is :pinch_with_iron and before.trip?.at == segment.spot and segment.clamp is none
+      night.segments[index] == Segment {
+        ..segment,
+        clamp: if segment.clamp == :iron or is_just_set { :worn_iron } else { none },
+      }
     }
 }
 
@@ -86,6 +110,6 @@ pub spec fn is_paid_for(before: Game, action: Action, after: Trip, pack: Pack) -
     and is_drawn((trip.swings, packed.swings), cell is not :open(_), (after.swings, pack.swings))
     and is_drawn((trip.props, packed.props), action is :prop, (after.props, pack.props))
     and is_drawn((trip.clamps, packed.clamps), action is :pinch, (after.clamps, pack.clamps))
-    and pack.irons == packed.irons
+    and pack.irons == packed.irons - (if action is :pinch_with_iron { 1 } else { 0 })
     and after.sack == trip.sack + cell.worth()
 }

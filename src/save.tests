@@ -20,7 +20,14 @@ test "a game that an earlier build saved is read as it was left" {
     == game.Trip { at: grid.spot_at(15, 7), swings: 14, props: 2, clamps: 1, sack: 1 }
   expect grid.spots_where(spot => found.terrain[spot] is :scar)
     == [3, 4, 5].map(row => grid.spot_at(14, row))
-  expect found.veins.is_pinched_at(grid.spot_at(15, 7))
+  expect found.veins.clamp_at(grid.spot_at(15, 7)) == :plain
+}
+
+test "a clamp that an earlier build saved slips when its trip ends" {
+  var found = read_from(sample_without_checksum) else panic("the file is there")
+  expect found.veins.segments.count(segment => segment.clamp is not none) == 1
+  _ = found.act(:give_up)
+  expect found.veins == Game.new(1).veins
 }
 
 test "a saved game with the miner inside solid ground is refused" {

@@ -52,6 +52,33 @@ test "a purchase outlasts a kill with the store still open" {
   })
 }
 
+test "an iron clamp has just its one night, with a new run before and after it" {
+  scenarios.run(main.main, autostart: false, () => {
+    first = start_mountain(14)
+    press(first, "\rsapassssssawwdwwwwddwwb122234", "You buy 1 iron clamp")
+    press(first, "\x1b", "At camp")
+    expect quit(first) == 0
+
+    second = start_mountain(14)
+    press(second, "d\rsasaasi", "Iron 0")
+    expect quit(second) == 0
+
+    third = start_mountain(14)
+    press(third, "wddwdww", "for trip 3")
+    scenarios.wait(10s)  // The night is played out on the screen.
+    shown = screen(third)
+    morning = shown.lines()[..22].join("\n")
+    expect morning.contains("╳Ø╳") and morning.contains("Ways in 8") and quit(third) == 0
+
+    fourth = start_mountain(14)
+    press(fourth, "", "Pack: 5 swings, 3 props, 1 clamp")
+    expect screen(fourth).starts_with(morning)
+    press(fourth, "d\r", "Way out: no hurry")
+    press(fourth, "ppppw", "Ways in 7")
+    expect not screen(fourth).contains("Ø")
+  })
+}
+
 test "a second copy can't play the same mountain until the first has gone" {
   scenarios.run(main.main, autostart: false, () => {
     first = start_game()

@@ -3,6 +3,7 @@ import extra/term_ui as ui
 import ./app { App }
 import ./game { Game }
 import ./gear
+import ./grid { Spot }
 import ./save
 import ./view
 
@@ -94,6 +95,63 @@ test "the store can't be opened underground" {
   expect state.dialog is none
 }
 
+// After shopping, these go in by the sixth way, and dig `tunnel` as far as a vein.
+const go_in = "d\r"
+const dig = "sasaas"
+
+fn tunnel() -> List<Spot> {
+  [(21, 8), (21, 9), (20, 9), (20, 10), (19, 10), (18, 10), (18, 11)].map(
+    ((column, row)) => grid.spot_at(column, row)
+  )
+}
+
+// Returns what the map shows at these spots. It starts under the title, and one column in.
+fn drawn(edit state: App, spots: [Spot]) -> List<Text> {
+  screen = type_keys(edit state, "")
+  rows = screen.lines().map(line => line.pad_end(80).char_list())
+  spots.map(spot => {
+    glyphs = rows[1 + grid.row_of(spot)][1 + 3 * grid.column_of(spot)..][..3]
+    glyphs.map(glyph => "{glyph}").join("")
+  })
+}
+
+fn check_morning(edit state: App) {
+  expect drawn(edit state, tunnel()) == ["  ∞", "  ∞", "╳╳╳", "╳┏╳", "╳╎╳", "╳╳╳", "╳Ø╳"]
+  expect drawn(edit state, [grid.spot_at(19, 11), grid.spot_at(17, 11)]) == ["╌┻╌", "━━━"]
+  check(edit state, "", ["Ways in 8", "Purse 1", "Haul 15"])
+}
+
+test "an iron clamp saves a way in for one night" {
+  var state = after_shopping()
+  check(edit state, go_in, ["Pick 24", "Props 6", "Clamps 3", "Iron 1", "i iron"])
+  check(edit state, dig + "i", ["Iron 0"])
+  expect drawn(edit state, tunnel()) == ["  ∞", "  ∞", " 41", "~26", "~22", " 21", "@ 8"]
+  before = state.game
+  check(edit state, "i", ["This vein is already dry."])
+  expect state.game == before
+
+  _ = type_keys(edit state, "w")
+  expect drawn(edit state, tunnel())[6] == "Ø 7"
+  check(edit state, "ddwdww", ["Pack: 5 swings, 3 props, 1 clamp"])
+  check_morning(edit state)
+
+  check(edit state, "\r", ["Pick 25", "Props 6", "Clamps 3", "Iron 0", "Way out: no hurry"])
+  check(edit state, "ppppw", ["Ways in 7", "Pack: 5 swings, 2 props, 1 clamp"])
+  expect drawn(edit state, tunnel()).all(cell => cell.starts_with("╳") and not cell.contains("Ø"))
+}
+
+test "a free clamp in its place saves nothing, and leaves the pack whole" {
+  var state = after_shopping()
+  check(edit state, go_in + dig + "cwddwdww", ["Ways in 7", bought])
+  expect drawn(edit state, tunnel()).all(cell => cell.starts_with("╳") and not cell.contains("Ø"))
+}
+
+test "giving up or being caught loses the pack, and the iron clamp holds all the same" {
+  var state = after_shopping()
+  check(edit state, go_in + dig + "i" + each("gy", "........"), ["Pack: empty"])
+  check_morning(edit state)
+}
+
 test "the pack comes along to each mountain, and a new season starts with nothing" {
   var state = after_shopping()
   check(edit state, "ny", ["Mountain 2 of 5", "Ways in 7", "In reach 172", "Purse 1", "Haul 0"])
@@ -114,7 +172,7 @@ test "a save from before there were seasons opens as mountain 1, with its amber 
   var state = App.new(save.decode(saved_before_seasons) else panic("the sample is whole"))
   check(edit state, "", ["Mountain 1 of 5", "Purse 15", "Haul 15"])
   expect state.game.pack == gear.Pack {}
-  check(edit state, "", ["Pick 19", "Props 3", "Clamps 2"])
+  check(edit state, "", ["Pick 19", "Props 3", "Clamps 2", "Iron 0"])
 
   var replayed = App.new(Game.new(14))
   _ = type_keys(edit replayed, first_trip + "d\r")

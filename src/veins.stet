@@ -4,8 +4,26 @@ must not panic
 import bytes { Bytes }
 import ./grid { Spot, spot_count }
 
+// An iron clamp is worn once it has held through its night.
+pub type Clamp = plain | iron | worn_iron
+
 // One cell of a vein. Its sap comes from the segment at the index `feeder`.
-pub data Segment { spot: Spot, feeder: Size, is_pinched: Bool = false }
+pub data Segment { spot: Spot, feeder: Size, clamp: Clamp? = none }
+
+pub Segment is Bytes {
+  version = 2
+  fn upgrade(take old: SegmentV1) -> Segment {
+    Segment {
+      spot: old.spot,
+      feeder: old.feeder,
+      clamp: if old.is_pinched { :plain } else { none },
+    }
+  }
+}
+
+// This is how a segment was saved before there were iron clamps.
+data SegmentV1 { spot: Spot, feeder: Size, is_pinched: Bool = false }
+pub SegmentV1 is Bytes
 
 pub type Veins { pub readonly segments: List<Segment> }
   // The first segment is the heart, which feeds itself.
@@ -48,7 +66,7 @@ spec fn flows(segments: [Segment], index: Int) -> Bool {
   decreases max(index, 0)
 
   segment = segments.get(index) else return false
-  not segment.is_pinched
+  segment.clamp is none
     and (index == 0 or (segment.feeder < index and flows(segments, segment.feeder)))
 }
 
@@ -74,10 +92,14 @@ pub spec fn Veins.works_without(self, spot: Spot, avoided: Spot) -> Bool {
 }
 
 // Whether these are the veins of `before`, with one more clamp, at this spot.
-pub spec fn Veins.adds_clamp(self, before: Veins, spot: Spot) -> Bool {
+pub spec fn Veins.adds_clamp(self, before: Veins, spot: Spot, clamp: Clamp) -> Bool {
   @segments.size == before.segments.size and every index, segment in before.segments {
     @segments[index]
-      == Segment { ..segment, is_pinched: segment.is_pinched or segment.spot == spot }
+      == if segment.spot == spot and segment.clamp is none {
+        Segment { ..segment, clamp }
+      } else {
+        segment
+      }
   }
 }
 
@@ -91,7 +113,7 @@ pub fn Veins.working(self) -> List<Bool> {
     invariant is_flowing.size == index
     invariant every earlier in 0..index { is_flowing[earlier] == flows(@segments, earlier) }
 
-    is_flowing.push(not segment.is_pinched and (index == 0 or is_flowing[segment.feeder]))
+    is_flowing.push(segment.clamp is none and (index == 0 or is_flowing[segment.feeder]))
   }
 
   var is_working = List.filled(spot_count, false)
@@ -102,13 +124,11 @@ pub fn Veins.working(self) -> List<Bool> {
   is_working
 }
 
-pub fn Veins.is_pinched_at(self, spot: Spot) -> Bool {
-  @segments.any(segment => segment.spot == spot and segment.is_pinched)
-}
+pub fn Veins.clamp_at(self, spot: Spot) -> Clamp? { @segments[try @index_at(spot)].clamp }
 
 // Stops the sap at this spot, and in every branch beyond it.
-pub fn Veins.pinch(edit self, spot: Spot) {
-  claim @adds_clamp(old self, spot)
+pub fn Veins.pinch(edit self, spot: Spot, clamp: Clamp = :plain) {
+  claim @adds_clamp(old self, spot, clamp)
   claim not @works_at(spot)
   claim every other in 0..spot_count {
     if @works_at(other) { (old self).works_at(other) }
@@ -118,7 +138,7 @@ pub fn Veins.pinch(edit self, spot: Spot) {
   claim every other in 0..spot_count { @works_at(other) == (old self).works_without(other, spot) }
 
   for edit segment in @segments {
-    if segment.spot == spot { segment.is_pinched = true }
+    if segment.spot == spot and segment.clamp is none { segment.clamp = clamp }
   }
 
   prove every index in 0..@segments.size {
@@ -127,20 +147,32 @@ pub fn Veins.pinch(edit self, spot: Spot) {
   }
 }
 
-// Whether these are the veins of `before`, with every clamp taken off.
+// Whether these are the veins of `before` at nightfall, when every clamp has slipped except an iron
+// one that hasn't had its night.
 pub spec fn Veins.is_release_of(self, before: Veins) -> Bool {
   @segments.size == before.segments.size and every index, segment in before.segments {
-    @segments[index] == Segment { ..segment, is_pinched: false }
+    @segments[index]
+      == Segment { ..segment, clamp: if segment.clamp == :iron { :worn_iron } else { none } }
   }
 }
 
+// Lets the clamps slip at the end of a trip.
 pub fn Veins.release(edit self) {
   claim @is_release_of(old self)
 
-  // With no clamps on, sap gets to every cell of every vein.
-  claim every segment in @segments { @works_at(segment.spot) }
+  // Unless an iron clamp has just been set, sap gets to every cell of every vein.
+  claim if every segment in old @segments { segment.clamp != :iron } {
+    every segment in @segments { @works_at(segment.spot) }
+  }
 
-  for edit segment in @segments { segment.is_pinched = false }
+  for edit segment in @segments {
+    segment.clamp = match segment.clamp {
+      some(:iron) => :worn_iron
+      some(:plain | :worn_iron) | none => none
+    }
+  }
 
-  prove every index in 0..@segments.size { flows(@segments, index) }
+  prove if every segment in old @segments { segment.clamp != :iron } {
+    every index in 0..@segments.size { flows(@segments, index) }
+  }
 }

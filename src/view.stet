@@ -157,6 +157,7 @@ fn trip_figures(current: Game, trip: Trip, escape: Escape, gap: Size) {
     ui.label("Pick {current.tools_left(:swing)}")
     ui.label("Props {current.tools_left(:prop)}")
     ui.label("Clamps {current.tools_left(:clamp)}")
+    ui.label("Iron {current.tools_left(:iron)}")
     ui.label("Sack {trip.sack}")
   })
 
@@ -196,6 +197,7 @@ fn trip_keys(edit state: App) {
     ("←↑↓→", "dig"),
     ("p", "prop"),
     ("c", "clamp"),
+    ("i", "iron"),
     (".", "wait"),
     ("g", "give up"),
     ("?", "help"),
@@ -204,6 +206,7 @@ fn trip_keys(edit state: App) {
   if ui.is_pressed(:char('.')) { state.act(:wait) }
   if ui.is_pressed(:char('p')) { state.act(:prop) }
   if ui.is_pressed(:char('c')) { state.act(:pinch) }
+  if ui.is_pressed(:char('i')) { state.act(:pinch_with_iron) }
   if ui.is_pressed(:char('g')) { state.dialog = :give_up }
 }
 
