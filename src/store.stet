@@ -35,7 +35,7 @@ pub fn show(edit state: App) {
     ui.label(line("Key", "Item", "Price", "Pack holds", "Use"), style: Style { dim: true })
     for tool in Tool.all {
       item = tool.counted(tool.per_purchase)
-      ui.label(line("{key_for(tool)}", item, "{tool.price}", "{tool.room}", use_of(tool)))
+      ui.text(line("{key_for(tool)}", item, "{tool.price}", "{tool.room}", use_of(tool)))
       if ui.is_pressed(:char(key_for(tool))) { state.buy(tool) }
     }
   })

@@ -88,9 +88,9 @@ fn camp_status(current: Game) {
       ui.row(gap: 2, () => {
         stage_label(current)
         record_label(current)
-        best_season_label(current)
       })
 
+      best_season_label(current)
       ui.text(store.describe(current.pack))
       return camp_prompt(current)
     }

@@ -121,6 +121,9 @@ test "the help fits on the screen, and no turn passes behind it" {
   var state = app_on(" ...H")
   screen = type_keys(edit state, enter + "?")
   expect screen.contains("heartstone: 15") and screen.contains("back to the game")
+  expect ["iron clamp (i)", "At camp (b)", "is your score.", "Ø  iron clamp"].all(
+    part => screen.contains(part)
+  )
   before = state.game
   expect not type_keys(edit state, "d.p?").contains("How to play") and state.game == before
 }
