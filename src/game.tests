@@ -1,3 +1,4 @@
+import random
 import ./forecast
 import ./sketch
 
@@ -345,4 +346,110 @@ test "a second iron clamp has a night of its own, and doesn't lengthen the first
   expect (game.veins.clamp_at(1), game.veins.clamp_at(3)) == (:worn_iron, :iron)
   _ = game.play(">")
   expect (game.veins.clamp_at(1), game.veins.clamp_at(3)) == (none, :worn_iron)
+}
+
+// The player's own accounts, kept from the rules. Each list is in the order of the store's keys. It
+// counts a trip's tools as one heap, where the game keeps the free kit apart.
+type Ledger {
+  purse: Int,
+  haul: Int = 0,
+  pack: List<Int> = [0, 0, 0, 0],
+  tools: List<Int> = [],
+  nights: Int = 0,
+  irons: List<(Spot, Int)> = [],  // where each was set, and how many nights had passed
+}
+
+fn Ledger.buy(edit self, edit game: Game, key: Int) {
+  (price, amount, room) = [(2, 5, 15), (1, 1, 3), (3, 1, 2), (6, 1, 1)][key]
+  tool = Tool.all[key]
+  if @pack[key] + amount > room {
+    expect game.buy(tool) fails Refusal.no_room
+  } else if @purse < price {
+    expect game.buy(tool) fails Refusal.too_dear
+  } else {
+    game.buy(tool)
+    @purse -= price
+    @pack[key] += amount
+  }
+}
+
+fn Ledger.leave(edit self, edit game: Game) {
+  self = if game.stage == 5 { Ledger { purse: 0 } } else { Ledger { purse: @purse, pack: @pack } }
+  game = game.next_mountain()
+}
+
+fn Ledger.act(edit self, edit game: Game, action: Action) {
+  before = game
+  outcome = game.act(action) catch _ { return }
+  if action is :enter(_) {
+    @tools = List.filled_by(4, key => [20, 3, 2, 0][key] + @pack[key])
+  }
+
+  if game.trip is some(trip) and before.terrain[trip.at] is not :open(_) { @tools[0] -= 1 }
+  if action is :prop { @tools[1] -= 1 }
+  if action is :pinch { @tools[2] -= 1 }
+  if action is :pinch_with_iron {
+    @tools[3] -= 1
+    @irons.push((before.trip?.at else panic("it was set on a trip"), @nights))
+  }
+
+  @pack = List.filled_by(4, key => min(@pack[key], @tools[key]))
+  if game.trip is none { @nights += 1 }
+  if outcome is :caught(_) | :gave_up(_) { @pack = [0, 0, 0, 0] }
+  if outcome is :came_home(sack) {
+    @purse += sack
+    @haul += sack
+  }
+}
+
+fn Ledger.check(self, game: Game) {
+  expect game.purse() == @purse and game.banked == @haul
+  expect Tool.all.map(tool => Int(game.pack.count(tool))) == @pack
+  irons = @irons.filter(((_, nights)) => @nights - nights <= 1).map(((spot, _)) => spot).sorted()
+  expect grid.spots_where(spot => game.veins.clamp_at(spot) is some(:iron | :worn_iron)) == irons
+  if game.trip is not none {
+    expect Tool.all.map(tool => Int(game.tools_left(tool))) == @tools
+    return
+  }
+
+  expect grid.spots_where(spot => game.veins.clamp_at(spot) is not none) == irons
+  expect game.counts().all(count => count is none)
+}
+
+// On the way back, the miner retraces `trail`, which has the step that undoes each one so far.
+fn random_trip(edit ledger: Ledger, edit game: Game, edit rng: random.Rng) {
+  way = rng.choice(ground.ways_in(game.terrain)) else return
+  ledger.act(edit game, :enter(way))
+  var trail = List<Direction>()
+  for _ in 0..rng.below(80) {
+    from = game.trip?.at else return
+    (there, back) = [(Direction.down, Direction.up), (:left, :right), (:right, :left)][rng.below(3)]
+    if grid.beside(from, there) is some(to) and game.terrain[to] is :sky { continue }
+    tools = [Action.prop, :pinch, :pinch_with_iron]
+    ledger.act(edit game, tools.get(rng.below(10)) else :step(there))
+    ledger.check(game)
+    if game.trip?.at != from { trail.push(back) }
+  }
+
+  for back in reverse trail { ledger.act(edit game, :step(back)) }
+  outward = Direction.all.first_where(
+    direction => grid.beside(way, direction) is some(to) and game.terrain[to] is :sky
+  )
+  if game.trip?.at == way and outward is some(direction) { ledger.act(edit game, :step(direction)) }
+  ledger.act(edit game, :give_up)
+}
+
+test "through random seasons, the purse, the gear and the clamps agree with a ledger" (
+  seed: u32,
+  savings: u8,
+) {
+  var game = Game { ..Game.new(seed), earlier_hauls: savings }, rng = random.new(seed)
+  var ledger = Ledger { purse: savings }
+  for _ in 0..12 {
+    for _ in 0..6 { ledger.buy(edit game, rng.below(4)) }
+    ledger.check(game)
+    random_trip(edit ledger, edit game, edit rng)
+    ledger.check(game)
+    if rng.below(2) == 0 { ledger.leave(edit game) }
+  }
 }

@@ -5,6 +5,7 @@ import extra/tui { Frame }
 import ./app { App }
 import ./forecast
 import ./game { Action, Game }
+import ./gear { Tool }
 import ./grid { Direction }
 import ./ground
 import ./map { Scene }
@@ -12,8 +13,8 @@ import ./routes
 import ./sketch
 
 // Returns a game part way through a trip. Random steps would soon walk out, so these never do.
-fn wander(seed: u32, turns: Int) -> Game {
-  var current = Game.new(seed), rng = random.new(seed), played = 0
+fn wander(take current: Game, turns: Int) -> Game {
+  var rng = random.new(current.seed), played = 0
   while played < turns or current.trip is none {
     played += 1
     var next = copy current
@@ -26,6 +27,21 @@ fn wander(seed: u32, turns: Int) -> Game {
   current
 }
 
+// Odd seeds start with a full pack, which the amber from a hand-drawn mountain pays for.
+fn start(seed: u32) -> Game {
+  if seed % 2 == 0 { return Game.new(seed) }
+  picture = " *******\n\nH"
+  var current = Game.on(sketch.terrain(picture), sketch.veins_of(picture), seed - 1)
+  _ = current.act(:enter(1))
+  for _ in 0..6 { _ = current.act(:step(:right)) }
+  for _ in 0..7 { _ = current.act(:step(:left)) }
+  for tool in Tool.all {
+    while current.pack.has_room_to_buy(tool) { current.buy(tool) }
+  }
+
+  current.next_mountain()
+}
+
 fn random_action(current: Game, edit rng: random.Rng) -> Action {
   trip = current.trip
     else return :enter(rng.choice(ground.ways_in(current.terrain)) else panic("no way in"))
@@ -33,14 +49,14 @@ fn random_action(current: Game, edit rng: random.Rng) -> Action {
   is_out = grid.beside(trip.at, direction) is some(next) and current.terrain[next] is :sky
   match rng.below(20) {
     0 => :prop
-    1 | 2 => :pinch
+    1 | 2 => if current.pack.irons > 0 { :pinch_with_iron } else { :pinch }
     else => if is_out { :wait } else { :step(direction) }
   }
 }
 
 // Tries every walk, by playing it.
-fn can_walk_out(start: Game) -> Bool {
-  var games: List<Game> = [start], visited = Set<grid.Spot>()
+fn can_walk_out(from: Game) -> Bool {
+  var games: List<Game> = [from], visited = Set<grid.Spot>()
   while not games.is_empty() {
     for current in replace(edit games, []) {
       for direction in Direction.all {
@@ -48,7 +64,9 @@ fn can_walk_out(start: Game) -> Bool {
         outcome = next.act(:step(direction)) catch _ { continue }
         if outcome is :came_home(_) { return true }
         trip = next.trip else continue
-        if trip.swings == start.trip?.swings and visited.add(trip.at) { games.push(next) }
+        if next.tools_left(:swing) == from.tools_left(:swing) and visited.add(trip.at) {
+          games.push(next)
+        }
       }
     }
   }
@@ -82,7 +100,7 @@ test "the miner can wait for just as many turns as the way out has to spare" (
   seed: u32,
   turns: u8,
 ) {
-  check_way_out(wander(seed, Int(turns)))
+  check_way_out(wander(start(seed), Int(turns)))
 }
 
 // Random trips hardly ever find one of these.
@@ -111,7 +129,7 @@ test "each count on the screen falls by one a turn, and its cell closes after 1"
   seed: u32,
   turns: u8,
 ) {
-  var current = wander(seed, Int(turns))
+  var current = wander(start(seed), Int(turns))
   miner = current.trip?.at else panic("wander ended at camp")
   for _ in 0..40 {
     before = counts_on_screen(current)
