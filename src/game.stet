@@ -48,6 +48,16 @@ pub type Game {
 }
   // The purse is never overdrawn.
   claim @spent <= @earlier_hauls + @banked
+  // The pack is never worth more than the store has been paid. Five swings cost 2.
+  claim 2 * @pack.swings + 5 * (@pack.props + 3 * @pack.clamps + 6 * @pack.irons) <= 5 * @spent
+  // Only the store takes from the purse, or adds to the pack.
+  claim every method except [buy] {
+    @spent == old @spent and every tool: Tool { @pack.count(tool) <= (old @pack).count(tool) }
+  }
+  // Nothing that's done on a mountain changes the rest of the season.
+  claim every method {
+    (@stage, @earlier_hauls, @best_season) == (old @stage, old @earlier_hauls, old @best_season)
+  }
   // The miner is never inside solid ground.
   claim if @trip is some(trip) { @terrain[trip.at] is :open(_) }
   // A scar is for ever.
@@ -109,10 +119,19 @@ pub fn Game.on(take terrain: Terrain, take veins: Veins, seed: u32 = 0) -> Game 
   Game { seed, seen: lamp.by_daylight(terrain), terrain, veins }
 }
 
-pub fn Game.purse(self) -> Size { @earlier_hauls + @banked - @spent }
+pub fn Game.purse(self) -> Size {
+  claim result == rules.brought_home(self) - @spent
+
+  @earlier_hauls + @banked - @spent
+}
 
 // This takes no turn.
 pub fn Game.buy(edit self, tool: Tool) {
+  claim succeeds == rules.can_buy(old self, tool)
+  claim if fails { identical(self, old self) }
+  claim if succeeds { rules.is_sale(old self, tool, self) }
+  claim identical(self, Game { ..old self, spent: @spent, pack: @pack })
+
   if @trip is not none { fail Refusal.underground }
   if not @pack.has_room_to_buy(tool) { fail Refusal.no_room }
   if @purse() < tool.price { fail Refusal.too_dear }
@@ -125,6 +144,20 @@ pub fn Game.is_last_mountain(self) -> Bool { @stage == season.mountain_count }
 
 // Returns a game on a mountain that has never been dug. After the last, it starts a new season.
 pub fn Game.next_mountain(self) -> Game {
+  claim result.trip is none and result.banked == 0 and result.record == max(@record, @banked)
+
+  // The purse and the pack come along, until the fifth mountain's purse is scored.
+  claim if @stage < 5 {
+    result.stage == @stage + 1
+      and rules.brought_home(result) == rules.brought_home(self)
+      and (result.spent, result.pack, result.best_season) == (@spent, @pack, @best_season)
+  } else {
+    result.stage == 1
+      and (rules.brought_home(result), result.spent, result.pack) == (0, 0, Pack {})
+      and result.best_season is some(best)
+      and best == max(@best_season else 0, rules.brought_home(self) - @spent)
+  }
+
   (seed, record) = (@seed +% 1, max(@record, @banked))
   if @is_last_mountain() {
     return Game { ..Game.new(seed), record, best_season: max(@best_season else 0, @purse()) }
@@ -207,6 +240,9 @@ pub fn Game.act(edit self, action: Action) -> Outcome {
 
   // However a trip ends, the only clamp that holds through the night is an iron one from that trip.
   claim if succeeds and @trip is none { rules.is_nightfall(old self, action, @veins) }
+
+  // No tunnel that's open in the morning is about to heal.
+  claim if succeeds and @trip is none { healing.knit(@terrain, @veins) == @terrain }
 
   // While the trip goes on, each action takes one turn and does only what it's for.
   claim if succeeds and @trip is some(trip) {
@@ -296,6 +332,9 @@ fn Game.step(edit self, direction: Direction) -> Outcome {
 fn Game.advance(edit self, trip: Trip, to: Spot) -> Outcome {
   require trip.sack == (@trip?.sack else 0)
   claim if succeeds { is_no_worse_than_waiting(old self, self) }
+  claim if succeeds {
+    (result is :caught(_)) == forecast.is_last_turn(old @terrain, old @veins, to)
+  }
 
   cell = @terrain[to]
   match cell {
@@ -324,6 +363,7 @@ fn Game.advance(edit self, trip: Trip, to: Spot) -> Outcome {
 // A prop holds up the miner's cell, and the open ones next to it.
 fn Game.prop(edit self) -> Outcome {
   claim if succeeds { is_no_worse_than_waiting(old self, self) }
+  claim if succeeds { result is :carried_on }
 
   trip = @current_trip()
   if @tools_left(:prop) == 0 { fail Refusal.no_props }
@@ -336,6 +376,11 @@ fn Game.prop(edit self) -> Outcome {
 
 fn Game.pinch(edit self, is_iron: Bool) -> Outcome {
   claim if succeeds { is_no_worse_than_waiting(old self, self) }
+  claim if succeeds and result is :caught(_) { rules.is_too_late(old self, :pinch) }
+  claim if succeeds {
+    rules.is_clamp_too_late(old self, if is_iron { :iron } else { :plain })
+      == (result is :caught(_))
+  }
 
   trip = @current_trip()
   if @veins.index_at(trip.at) is none { fail Refusal.no_vein }

@@ -20,7 +20,8 @@ data Veteran {
   trips_begun: Size = 99,
   banked: Size = 200,
   record: Size = 210,
-  earlier_hauls: Size = 799,
+  earlier_hauls: Size = 820,
+  spent: Size = 21,
   pack: Pack = Pack { swings: 15, props: 3, clamps: 2, irons: 1 },
   best_season: Size? = 1000,
 }

@@ -1,9 +1,9 @@
-// The terms that the claims on `Game.act` are written in. They state the rules a second time, so
+// The terms that the claims on a `Game` are written in. They state the rules a second time, so
 // they mustn't call the code in game.stet, which they judge. Nothing here is built into the
 // program.
 import ./forecast
 import ./game { Action, Game, Trip }
-import ./gear { Pack }
+import ./gear { Pack, Tool }
 import ./grid { Spot, spot_count }
 import ./ground { Terrain, Wound }
 import ./healing
@@ -112,4 +112,35 @@ pub spec fn is_paid_for(before: Game, action: Action, after: Trip, pack: Pack) -
     and is_drawn((trip.clamps, packed.clamps), action is :pinch, (after.clamps, pack.clamps))
     and pack.irons == packed.irons - (if action is :pinch_with_iron { 1 } else { 0 })
     and after.sack == trip.sack + cell.worth()
+}
+
+// The worth of all the amber that has reached camp this season.
+pub spec fn brought_home(game: Game) -> Int { game.earlier_hauls + game.banked }
+
+spec fn price(tool: Tool) -> Int {
+  match tool {
+    :swing => 2
+    :prop => 1
+    :clamp => 3
+    :iron => 6
+  }
+}
+
+// Whether the miner is at camp, has room for all of the purchase, and can pay for it.
+pub spec fn can_buy(game: Game, tool: Tool) -> Bool {
+  game.trip is none and price(tool) <= brought_home(game) - game.spent and match tool {
+    :swing => game.pack.swings + 5 <= 15
+    :prop => game.pack.props < 3
+    :clamp => game.pack.clamps < 2
+    :iron => game.pack.irons < 1
+  }
+}
+
+// Whether the price was paid, and the pack has gained that one item.
+pub spec fn is_sale(before: Game, tool: Tool, after: Game) -> Bool {
+  after.spent == before.spent + price(tool)
+    and after.pack.swings == before.pack.swings + (if tool is :swing { 5 } else { 0 })
+    and after.pack.props == before.pack.props + (if tool is :prop { 1 } else { 0 })
+    and after.pack.clamps == before.pack.clamps + (if tool is :clamp { 1 } else { 0 })
+    and after.pack.irons == before.pack.irons + (if tool is :iron { 1 } else { 0 })
 }
