@@ -85,4 +85,7 @@ fn main() {
   play([("", "Props 2"), ("gy", "for trip 2")])
   play([("", "for trip 2")])
   lose_the_folder()
+  play([("b1", "can't pay"), ("\x1bny", "Mountain 2 of 5"), ("nynyny", "Ways in 3")])
+  play([("", "Mountain 5 of 5"), ("n", "End the season?"), ("y", "you scored 0")])
+  play([("", "Best season 0")])
 }
