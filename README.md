@@ -1,53 +1,74 @@
 # The Mountain That Heals
 
-Dig for amber inside a living mountain. Your tunnels knit shut behind you, and leave scars that can never be dug again, so every trip leaves fewer ways in for the next.
+Dig for amber inside a living mountain. Your tunnels knit shut behind you, and leave scars that can never be dug again, so every trip leaves fewer ways in for the next. A season is five mountains, and your score is the amber that you haven't spent on gear.
 
     stet build
     tmp/main                          # carries on with your mountain, or grows one
-    tmp/main --save trial --seed 12   # a separate game in the folder trial, on mountain 12
+    tmp/main --save trial --seed 12   # a separate game in the folder trial, grown from seed 12
 
-It fits a UTF-8 terminal of 80 by 24, and on a smaller one the map follows you and Page Down scrolls the help. The figures need 46 columns. The game is saved after every turn, so you can quit at any time. It's kept in the folder mountain-that-heals, under `$XDG_DATA_HOME`, or else `$LOCALAPPDATA`, or else `~/.local/share`.
+It fits a UTF-8 terminal of 80 by 24, and on a smaller one the map follows you and Page Down scrolls the help. The figures need 46 columns. The game is saved after every turn and every purchase, so you can quit at any time. It's kept in the folder mountain-that-heals, under `$XDG_DATA_HOME`, or else `$LOCALAPPDATA`, or else `~/.local/share`.
 
 ## How to play
-Choose a way in, dig to some amber, and walk out into the open air to keep it. The richest lies deep, around the heart. Each open cell shows how many turns it has left, or ∞ if no sap reaches it. If yours closes, you lose your sack. A mountain is finished when no more amber is in reach.
+Choose a way in, dig to some amber, and walk out into the open air to keep it. The richest lies deep, around the heart. Each open cell shows how many turns it has left, or ∞ if no sap reaches it. If yours closes, you lose your sack and your pack. A mountain is finished when no more amber is in reach.
 
 | Key | What it does |
 |-|-|
-| Arrows, `wasd` or `hjkl` | Step or dig. A pick lasts 20 swings a trip. At camp, choose a way in |
+| Arrows, `wasd` or `hjkl` | Step or dig. You have 20 free swings a trip. At camp, choose a way in |
 | Enter | Go in |
-| `p` | Prop your cell and the open ones next to it, for 12 more turns. You have 3 props a trip |
-| `c` | Clamp the vein that you're standing on, which dries all its branches beyond you until the trip ends. You have 2 clamps a trip |
+| `p` | Prop your cell and the open ones next to it, for 12 more turns. You have 3 free props a trip |
+| `c` | Clamp the vein that you're standing on, which dries all its branches beyond you until the trip ends. You have 2 free clamps a trip |
+| `i` | Set an iron clamp, if you've bought one. It also holds through the night, until your next trip ends |
 | `.` | Wait a turn |
-| `g` | Give up the trip, and its sack |
-| `n` | At camp, leave for a new mountain |
+| `g` | Give up the trip, its sack and your pack |
+| `b` | At camp, open the store. Esc closes it |
+| `n` | At camp, leave for the next mountain, or on the fifth, end the season |
 | `?`, `q` | Help with a legend, and quit |
 
 Coming back by your own tunnel saves a way in. A vein goes on feeding its walls once you've dug it out, so to keep your tunnel open, follow a vein inward and clamp it behind you.
+
+### The season
+The five mountains start with 9, 7, 5, 4 and 3 ways in. Amber that you bring home goes into your purse, and counts toward that mountain's haul. The verdict and the record go by the haul, which spending never lowers. Your purse and pack come with you to the next mountain. When you end the season, your purse is your score, and the best score is kept. The next season starts with an empty purse and pack.
+
+### The store
+| Key | Item | Price | The pack holds |
+|-|-|-|-|
+| `1` | 5 swings | 2 | 15 swings |
+| `2` | a prop | 1 | 3 |
+| `3` | a clamp | 3 | 2 |
+| `4` | an iron clamp | 6 | 1 |
+
+Each trip starts with the free kit plus your pack, and the free kit is used first. Walking out keeps what's left of the pack. Being caught or giving up loses all of it, but never your purse.
+
+An iron clamp, which shows as Ø, holds through the night after its trip, however that trip ends, and even if its own cell turns to scar. So the tunnels that it keeps dry are still open in the morning, and their way in is saved. It slips when your next trip ends, before that night.
 
 ## What's proved
 - **Healing.** A cell heals if, and only if, it's open and has a solid wall that's connected to a working vein, through at most four steps of living ground. A working vein counts whether it's solid or dug out, but an open cell is never a wall. Digging out a cell of a working vein leaves all other ground just as well fed. The nearer the vein, the faster the cell heals. If you wait, a cut on a working vein, with living ground beside it and no prop, closes within 15 turns. A propped cell stays open for all of its prop's turns. Otherwise, the 10 to 40 turns that a cut lasts are only tested.
 - **Veins.** A vein has no gaps, and works if no clamp is between it and the heart. A clamp dries the vein in its cell and the branches beyond it, and no others.
 - **Counts.** The count that's worked out for an open cell is exactly the turn on which it closes if you wait, and a cell with no count never closes while you wait. During a trip, the map takes its counts from the game as it stands. Drawing them is only tested.
-- **Turns.** While a trip goes on, each action does its one job, uses up just the tool that it needs, and is followed by one turn of healing. None makes a cell close sooner than waiting would have, so no count drops by more than one in a turn.
+- **Turns.** While a trip goes on, each action does its one job, uses up just the tool that it needs, from the free kit before the pack, and is followed by one turn of healing. None makes a cell close sooner than waiting would have, so no count drops by more than one in a turn.
 - **Refusals.** You can always wait or give up, and step into open tunnel or out into the sky. You can dig rock and amber, prop, and clamp a working vein for as long as your tools last, and at camp you can take any way in. Everything else is refused, and changes nothing. Which reason you're given is only tested.
 - **Being caught.** A trip ends only when you walk out, give up or are caught. You're caught only by entering or staying in a cell whose count is 1, and then always, unless you prop or clamp. A prop always saves you, and a clamp does if, and only if, it slows your walls enough. You're never inside solid ground.
-- **The night.** However a trip ends, every clamp slips, and the mountain heals by the same rule until nothing more can. Working out the night or the counts never loops for ever.
+- **The night.** However a trip ends, every clamp slips except an iron one from that trip, which slips when the next trip ends. No clamp comes off at any other time. The mountain then heals by the same rule until nothing more can. Working out the night or the counts never loops for ever.
 - **Scars.** No action removes a scar, and nothing in the interface does, except leaving for a new mountain. That leaving needs a yes is only tested.
-- **Amber.** The amber in the ground, in your sack, at camp and in lost sacks always adds up to the same total, for as long as you stay on one mountain. Only walking out adds to what's at camp, and only being caught or giving up loses a sack.
-- **Saving.** What a save writes decodes to exactly the same game. If there's a saved game, play carries on from it, and nothing is saved until a lock has been taken and any saved game has been read. Each save first finds that the folder is the one it locked, or else locks it and then finds no saved game in it. No file is removed, and a save replaces just one. However the screen closes, there's one more try at saving. That every turn is saved, that the lock is kept, telling one folder from another, and that the checks and the save use the same folder, are only tested.
+- **Amber.** The amber in the ground, in your sack, in the haul and in lost sacks always adds up to the same total, for as long as you stay on one mountain. Only walking out adds to the haul, and only being caught or giving up loses a sack.
+- **The purse.** It's exactly what you've brought home this season less what you've paid, and is never below 0. A purchase succeeds if, and only if, you're at camp, it all fits and you can pay. It then takes the price above, adds that one item, and changes nothing else, and a refused one changes nothing at all. Which reason you're given is only tested.
+- **The pack.** Only buying adds to it, and it's never worth more than you've paid this season. Walking out keeps what's left of it, and being caught or giving up empties it.
+- **The season.** Leaving a mountain keeps the purse and the pack, and the record becomes the better of itself and the haul. Leaving the fifth empties both, and keeps the better of the purse and the best season.
+- **Saving.** What a save writes decodes to exactly the same game. If there's a saved game, play carries on from it, and nothing is saved until a lock has been taken and any saved game has been read. Each save first finds that the folder is the one it locked, or else locks it and then finds no saved game in it. No file is removed, and a save replaces just one. However the screen closes, there's one more try at saving. That every turn and purchase is saved, that the lock is kept, telling one folder from another, and that the checks and the save use the same folder, are only tested.
 
 ## What isn't
-These are only tested: growing a mountain (20,000 seeds), the size of your kit, what each kind of amber is worth, the lamp, the record, the "way out" and "in reach" figures, the screen and its keys, and the save file, under kills, power cuts, a full disk, other copies of the game, and a folder that's removed or replaced during play. It's proved that the code for veins never panics, but not that the rest doesn't.
+These are only tested: growing a mountain (20,000 seeds), which ways in each one keeps, the size of the free kit, what each kind of amber is worth, the lamp, that no count outgrows its cell's three digits, the "way out" and "in reach" figures, the screen and its keys, and the save file, under kills, power cuts, a full disk, other copies of the game, and a folder that's removed or replaced during play. It's proved that the code for veins never panics, but not that the rest doesn't.
 
-A saved game is checked at run time as it's read, and one that can't be read is left alone. That its checksum catches damage is only tested. A save from a build that had no checksums is still read, and gains one on your next turn.
+A saved game is checked at run time as it's read, and one that can't be read is left alone. That its checksum catches damage is only tested. A save from a build that had no checksums is still read, and gains one on your next turn. One from before there were seasons opens as mountain 1, with its amber in your purse. Both are only tested. Earlier builds can't read today's saves, and report them as damaged.
 
 ## Where things are
 | In src/ | What it has |
 |-|-|
 | grid, ground, veins | Positions, what a cell holds, and the tree of veins |
 | sap, healing, forecast | Where sap reaches, a turn of healing, and the counts |
-| game, lamp, routes | The miner's actions, what they've seen, and where they can get to |
-| rules, delay | The terms of the claims about a turn, and the proof that acting never hastens a closing |
+| game, lamp, routes | The miner's actions and purse, what they've seen, and where they can get to |
+| season, gear | The ways in that each mountain keeps, and the store's prices and the pack |
+| rules, delay | The terms of the claims about a turn or a purchase, and the proof that acting never hastens a closing |
 | generate | A mountain from a seed |
-| app, view, map, help | The interface |
+| app, view, map, store, help | The interface |
 | main, save | The terminal and the save folder |
