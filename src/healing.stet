@@ -126,6 +126,8 @@ pub proof fn closes_soon_on_a_vein(
   if turns > 0 {
     closes_soon_on_a_vein(terrain, veins, spot, wall, turns - 1)
     now = after_waiting(terrain, veins, turns - 1)
+
+    // For as long as it's open, the cut feeds its own wall.
     prove if now[spot] is :open(_) { sap.is_bleeding(now, veins, spot) }
     prove if now[spot] is :open(_) { has_fed_wall(now, veins, spot, 1) }
   }
@@ -170,6 +172,8 @@ pub fn settle(terrain: Terrain, veins: Veins) -> Terrain {
 
     next = knit(now, veins)
     if next == now { return now }
+
+    // This is why the night ends.
     proof makes_progress(now, veins)
     now = next
     spec waited = Night { turns: waited.turns + 1 }
