@@ -1,7 +1,7 @@
 # Notes
 
 ## Open questions about the spec
-There are none.
+- Should `u` take back a turn in which a cell closed? Taking it back whole would remove a scar, against rule 4, which the ticket for `u` doesn't name. So rule 4 wins: `u` refuses that turn, and says why. This includes a slip on the very turn that the way out closes. To allow it, rule 4 would need an exception for a scar that's one turn old.
 
 ## What must always hold
 1. Only ground that's connected to a working vein heals, and digging a vein out never stops it feeding its walls.
@@ -16,10 +16,15 @@ There are none.
 10. A window that has lost its folder never saves over another game.
 11. My purse is exactly what I've brought home this season less what I've paid, and is never below 0.
 12. I never have gear beyond the free kit that I haven't paid for.
+13. A turn is taken back whole or not at all. Apart from what the lamp has lit, play then goes on exactly as if I had never taken that turn.
+14. Taking back a turn never leaves me with more amber or gear than I had before that turn.
 
 ## Other rules
 - "The current supply" is the veins that are working now. A count allows for the walls that will close first and pass sap on, so it's the very turn on which the cell will close if the miner only waits.
 - If the miner's cell closes, the trip ends and its sack is lost, but the game goes on.
+- A turn that ends the trip can't be taken back, even one that gets the miner caught, since the miner is then at camp.
+- A turn in which any cell closed can't be taken back, however far off that cell is, and nor can the turn before it.
+- A tool that's taken back returns to where it came from, the free kit or the pack.
 - An iron clamp leaves the pack when it's set, so it holds even if the miner is caught on that very turn. It slips when the next trip ends, however short that trip is.
 - No clamp can be set on a dry vein, so an iron clamp can't be renewed where it stands, or beyond. A second one can be set nearer the heart, and each has its own night.
 - A cell that an iron clamp keeps dry is as narrow in the morning as it was left, and keeps its prop.
