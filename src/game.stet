@@ -50,9 +50,11 @@ pub type Game {
   claim @spent <= @earlier_hauls + @banked
   // The pack is never worth more than the store has been paid. Five swings cost 2.
   claim 2 * @pack.swings + 5 * (@pack.props + 3 * @pack.clamps + 6 * @pack.irons) <= 5 * @spent
-  // Only the store takes from the purse, or adds to the pack.
-  claim every method except [buy] {
-    @spent == old @spent and every tool: Tool { @pack.count(tool) <= (old @pack).count(tool) }
+  // Only the store takes from the purse.
+  claim every method except [buy] { @spent == old @spent }
+  // Only the store adds to the pack, though taking back a turn returns the tool that it used.
+  claim every method except [buy, take_back] {
+    every tool: Tool { @pack.count(tool) <= (old @pack).count(tool) }
   }
   // Nothing that's done on a mountain changes the rest of the season.
   claim every method {
@@ -108,6 +110,7 @@ pub table Refusal | message: Str {
   vein_is_dry     | "This vein is already dry."
   no_room         | "That wouldn't all fit in your pack."
   too_dear        | "You can't pay for that."
+  left_a_scar     | "That turn can't be taken back: a cell closed, and a scar is for ever."
 }
 
 pub fn Game.new(seed: u32, stage: Stage = 1) -> Game {
@@ -309,6 +312,16 @@ pub fn Game.act(edit self, action: Action) -> Outcome {
     :pinch_with_iron => @pinch(is_iron: true)
     :give_up => :gave_up(@end_trip(walks_out: false))
   }
+}
+
+// Goes back to `earlier`, which is the game just before this trip's last turn. What the lamp has
+// lit stays lit.
+pub fn Game.take_back(edit self, earlier: Game) {
+  for spot, cell in @terrain {
+    if cell is :scar and earlier.terrain[spot] is not :scar { fail Refusal.left_a_scar }
+  }
+
+  self = Game { ..earlier, seen: @seen }
 }
 
 fn Game.current_trip(self) -> Trip { @trip else fail Refusal.at_camp }

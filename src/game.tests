@@ -348,6 +348,33 @@ test "a second iron clamp has a night of its own, and doesn't lengthen the first
   expect (game.veins.clamp_at(1), game.veins.clamp_at(3)) == (none, :worn_iron)
 }
 
+test "taking back a turn restores all but the dark, with tools from the free kit or the pack" {
+  var game = equipped_on(" ====*\n####=======H")
+  _ = game.play(each(">>>", "c>c>ppp>"))
+  earlier = game
+  _ = game.play(each("<", ">", "v", "p", "c", "i", "."))
+  lit = game.seen
+  expect game != earlier
+  game.take_back(earlier)
+  expect game == Game { ..earlier, seen: lit }
+}
+
+test "a turn in which a cell closed can't be taken back, but the next one can" {
+  picture = " ...\n#H##"
+  var game = game_on(picture)
+  _ = game.play(">>......")
+  earlier = game
+  _ = game.play(each(".", "p", "<"))
+  expect sketch.with_scars(picture, game.terrain) == " X..\n#H##"
+  scarred = game
+  expect game.take_back(earlier) fails Refusal.left_a_scar
+  expect game == scarred
+
+  _ = game.play(".")
+  game.take_back(scarred)
+  expect game == scarred
+}
+
 // The player's own accounts, kept from the rules. Each list is in the order of the store's keys. It
 // counts a trip's tools as one heap, where the game keeps the free kit apart.
 type Ledger {
