@@ -10,6 +10,8 @@ pub type Dialog = help | store | give_up | leave_mountain
 
 pub type App {
   pub readonly game: Game,
+  // The game just before the last turn, if there's one to take back. It's never saved.
+  before_turn: Game? = none,
   choice: Size = 0,  // which of the ways in is chosen, while the miner is at camp
   pub readonly message: Text = "",
   pub readonly receipt: Text = "",  // how the last purchase went, on this visit to the store
@@ -54,17 +56,33 @@ pub fn App.go_in(edit self) {
 }
 
 pub fn App.act(edit self, action: Action) {
-  before = @game.terrain
+  before = @game
   outcome = @game.act(action) catch refusal {
     @message = refusal.message
     return
   }
 
   @message = describe(outcome)
-  @replay = if @game.trip is none { before } else { none }
+  @before_turn = if before.trip is not none and @game.trip is not none { before } else { none }
+  @replay = if @game.trip is none { before.terrain } else { none }
   if @game.trip is none {
     @choice = min(@choice, max(ground.ways_in(@game.terrain).size - 1, 0))
   }
+}
+
+pub fn App.take_back(edit self) {
+  earlier = @before_turn else {
+    @message = "There's nothing to take back."
+    return
+  }
+
+  @game.take_back(earlier) catch refusal {
+    @message = refusal.message
+    return
+  }
+
+  @before_turn = none
+  @message = "Your last turn was taken back."
 }
 
 pub fn App.open_store(edit self) {

@@ -11,13 +11,13 @@ import ./view
 const saved_before_seasons: [u8] = embed "samples/before_seasons.save"
 
 // This comes home with 15.
-const first_trip = "\rsapassssssawwdwwwwddww"
+pub const first_trip = "\rsapassssssawwdwwwwddww"
 
-const esc = "\x1b"
-const bought = "Pack: 5 swings, 3 props, 1 clamp, 1 iron clamp"
+pub const esc = "\x1b"
+pub const bought = "Pack: 5 swings, 3 props, 1 clamp, 1 iron clamp"
 
 // Returns the screen after these keys are typed, and any night has passed.
-fn type_keys(edit state: App, keys: Str) -> Text {
+pub fn type_keys(edit state: App, keys: Str) -> Text {
   var session = ui.Session.new((80, 24))
   session.send_keys(keys, uses_alt: false)
   _ = session.render((edit provider) => with ui.View = edit provider { view.show(edit state) })
@@ -26,7 +26,7 @@ fn type_keys(edit state: App, keys: Str) -> Text {
 }
 
 // Each phrase has to be on the screen whole, so that Purse 15 doesn't pass for Purse 1.
-fn check(edit state: App, keys: Str, phrases: [Str]) {
+pub fn check(edit state: App, keys: Str, phrases: [Str]) {
   screen = type_keys(edit state, keys).replace("\n", "  ") + "  "
   for phrase in phrases { expect screen.contains(" {phrase}  ") }
 }
@@ -55,7 +55,7 @@ test "a season that scores nothing is still the best so far" {
   check(edit state, "ny".repeat(5), ["Best season 0"])
 }
 
-fn after_shopping() -> App {
+pub fn after_shopping() -> App {
   var state = App.new(Game.new(14))
   _ = type_keys(edit state, first_trip + "b122234" + esc)
   state
@@ -96,17 +96,17 @@ test "the store can't be opened underground" {
 }
 
 // After shopping, these go in by the sixth way, and dig `tunnel` as far as a vein.
-const go_in = "d\r"
-const dig = "sasaas"
+pub const go_in = "d\r"
+pub const dig = "sasaas"
 
-fn tunnel() -> List<Spot> {
+pub fn tunnel() -> List<Spot> {
   [(21, 8), (21, 9), (20, 9), (20, 10), (19, 10), (18, 10), (18, 11)].map(
     ((column, row)) => grid.spot_at(column, row)
   )
 }
 
 // Returns what the map shows at these spots. It starts under the title, and one column in.
-fn drawn(edit state: App, spots: [Spot]) -> List<Text> {
+pub fn drawn(edit state: App, spots: [Spot]) -> List<Text> {
   screen = type_keys(edit state, "")
   rows = screen.lines().map(line => line.pad_end(80).char_list())
   spots.map(spot => {

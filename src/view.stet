@@ -54,6 +54,7 @@ pub fn show(edit state: App) {
   }
 
   if state.replay is not none and ui.every("replay", replay_beat) { state.advance_replay() }
+  if ui.is_pressed(:char('u')) { state.take_back() }
   if ui.is_pressed(:char('b')) { state.open_store() }
   if ui.is_pressed(:char('?')) { state.dialog = :help }
   if ui.is_pressed(:char('q')) { ui.quit() }
