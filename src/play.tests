@@ -147,3 +147,43 @@ test "each count on the screen falls by one a turn, and its cell closes after 1"
     }
   }
 }
+
+// Compares all that a trip can change, except what the lamp has lit.
+fn expect_same_but_for_lamp(one: Game, other: Game) {
+  expect one.terrain == other.terrain and one.veins == other.veins and one.trip == other.trip
+  expect (one.banked, one.lost, one.purse(), one.pack, one.trips_begun)
+    == (other.banked, other.lost, other.purse(), other.pack, other.trips_begun)
+}
+
+fn count_scars(current: Game) -> Int { current.terrain.count(cell => cell is :scar) }
+
+test "a miner who takes turns back plays the same game as one who never took them" (seed: u32) {
+  var state = App.new(start(seed)), steady = start(seed), rng = random.new(seed)
+
+  // The steady miner's game without its last turn, for as long as that can be taken back.
+  var without_last: Game? = none
+  for _ in 0..150 {
+    if steady.trip is none and ground.ways_in(steady.terrain).is_empty() { return }
+    if rng.below(3) == 0 {
+      lit = state.game.seen
+      state.take_back()
+      expect state.game.seen == lit
+      expect state.message.contains("was taken back") == (without_last is not none)
+      if without_last.take() is some(earlier) { steady = earlier }
+    } else {
+      action = random_action(steady, edit rng)
+      state.act(action)
+      before = steady
+      _ = steady.act(action) catch refusal {
+        expect state.message == refusal.message
+        continue
+      }
+
+      is_underground = action is not :enter(_) and steady.trip is not none
+      has_new_scar = count_scars(steady) > count_scars(before)
+      without_last = if is_underground and not has_new_scar { before } else { none }
+    }
+
+    expect_same_but_for_lamp(state.game, steady)
+  }
+}
