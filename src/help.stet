@@ -18,6 +18,7 @@ const rules = [
     "Tools",
     "A prop (p) holds your cell and those next to it for {ground.prop_turns} more turns. Stand on a vein and clamp it (c) to dry everything beyond it for the trip. An iron clamp (i) holds through the night too, until your next trip ends.",
   ),
+  ("Undo", "Underground, take back your last turn (u), unless it left a scar."),
   (
     "The store",
     "At camp (b), your purse buys gear for your pack. You use it after each trip's free kit, and walking out keeps what's left.",

@@ -67,3 +67,16 @@ test "the verdict fits beside the figures at camp" {
   check(edit state, 80, "", ["200 in 99 trips: the stuff of legend.", "Best season 1000"])
   check(edit state, 80, "", ["2 clamps, 1 iron clamp", "Record 210", "q quit"])
 }
+
+test "a trip's keys and the help both mention u, and show whole" {
+  var state = App.new(Game.new(14))
+  check(edit state, 80, "\r", ["←↑↓→ dig", "u undo", "q quit"])
+  check(edit state, 80, "?", [
+    "How to play",
+    "Digging.",
+    "take back your last turn (u)",
+    "@  you",
+    "back to the game",
+    "╯",
+  ])
+}

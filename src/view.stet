@@ -200,6 +200,7 @@ fn trip_keys(edit state: App) {
     ("c", "clamp"),
     ("i", "iron"),
     (".", "wait"),
+    ("u", "undo"),
     ("g", "give up"),
     ("?", "help"),
     ("q", "quit"),
