@@ -79,6 +79,37 @@ test "an iron clamp has just its one night, with a new run before and after it" 
   })
 }
 
+// On mountain 14, the last of these keys cuts off the way out.
+const slip = "\rsapassssssaa"
+
+test "taking back a turn outlasts a kill" {
+  scenarios.run(main.main, autostart: false, () => {
+    first = start_mountain(14)
+    press(first, slip, "Pick 8")
+    press(first, "u", "taken back")
+    first.signal(:kill)
+    _ = first.wait_for_exit(5s)
+
+    second = start_mountain(14)
+    press(second, "", "Pick 9")
+    expect screen(second).contains("Sack 12") and screen(second).contains("1 turn to spare")
+    expect screen(second).lines()[..22] == screen(first).lines()[..22]
+  })
+}
+
+test "a turn from an earlier run can't be taken back" {
+  scenarios.run(main.main, autostart: false, () => {
+    first = start_mountain(14)
+    press(first, slip, "Pick 8")
+    expect quit(first) == 0
+    before = saved_game()
+
+    second = start_mountain(14)
+    press(second, "u", "nothing to take back")
+    expect screen(second).contains("Pick 8") and saved_game() == before
+  })
+}
+
 test "a second copy can't play the same mountain until the first has gone" {
   scenarios.run(main.main, autostart: false, () => {
     first = start_game()

@@ -82,6 +82,7 @@ fn lose_the_folder() {
 
 fn main() {
   play([("", "for trip 1"), ("\r", "Pick 19"), ("p", "Props 2")])
+  play([("u", "nothing to take back"), ("p", "Props 1"), ("u", "Props 2")])
   play([("", "Props 2"), ("gy", "for trip 2")])
   play([("", "for trip 2")])
   lose_the_folder()
