@@ -4,6 +4,7 @@ import ./gear { Tool }
 import ./grid { Direction, Spot }
 import ./ground { Terrain }
 import ./healing
+import ./rules
 
 // What's on top of the map, and has the keyboard.
 pub type Dialog = help | store | give_up | leave_mountain
@@ -24,8 +25,22 @@ pub type App {
   claim @game.trip is none or @replay is none
   // Only agreeing to leave the mountain gets rid of a scar.
   claim every method except [confirm] { ground.keeps_scars(old @game.terrain, @game.terrain) }
+  // Taking back never reaches into another trip, or undoes a purchase.
+  claim if @before_turn is some(earlier) { rules.is_same_trip(earlier, @game) }
+  // Nothing changes the game and leaves an older turn to be taken back.
+  claim every method except [take_back] {
+    (@game == old @game and @before_turn == old @before_turn)
+      or @before_turn == point_of_return(old @game, @game)
+  }
+
+// Where taking back leads, once the game has gone from `before` to `after`.
+spec fn point_of_return(before: Game, after: Game) -> Game? {
+  if before.trip is none or after.trip is none { none } else { before }
+}
 
 pub fn App.new(take game: Game) -> App {
+  claim result.before_turn is none
+
   message = if game.trips_begun == 0 {
     "The mountain is asleep. Press ? to learn how to play."
   } else {
@@ -56,6 +71,13 @@ pub fn App.go_in(edit self) {
 }
 
 pub fn App.act(edit self, action: Action) {
+  // An action that's refused isn't a turn.
+  claim if rules.is_allowed(old @game, action) {
+    @before_turn == point_of_return(old @game, @game)
+  } else {
+    @game == old @game and @before_turn == old @before_turn
+  }
+
   before = @game
   outcome = @game.act(action) catch refusal {
     @message = refusal.message
@@ -71,6 +93,18 @@ pub fn App.act(edit self, action: Action) {
 }
 
 pub fn App.take_back(edit self) {
+  // It goes back just one turn, and only if that removes no scar. Otherwise nothing changes.
+  claim if old @before_turn is some(earlier)
+      and ground.keeps_scars(old @game.terrain, earlier.terrain) {
+    rules.is_taken_back(earlier, old @game, @game) and @before_turn is none
+  } else {
+    identical(self, App { ..old self, message: @message })
+  }
+
+  // The miner never ends up with more than they had before that turn.
+  claim @game == old @game
+    or (old @before_turn is some(earlier) and rules.is_no_richer(earlier, @game))
+
   earlier = @before_turn else {
     @message = "There's nothing to take back."
     return

@@ -252,6 +252,9 @@ pub fn Game.act(edit self, action: Action) -> Outcome {
     rules.is_one_turn(old self, action, self) and rules.is_paid_for(old self, action, trip, @pack)
   }
 
+  // A turn underground leaves the haul, the purse and the season alone.
+  claim if old @trip is not none and @trip is not none { rules.is_same_trip(old self, self) }
+
   // Waiting is just what the countdowns forecast.
   claim if action is :wait and old @trip is some(trip) {
     succeeds
@@ -317,6 +320,12 @@ pub fn Game.act(edit self, action: Action) -> Outcome {
 // Goes back to `earlier`, which is the game just before this trip's last turn. What the lamp has
 // lit stays lit.
 pub fn Game.take_back(edit self, earlier: Game) {
+  proved require rules.is_same_trip(earlier, self)
+  claim succeeds == ground.keeps_scars(old @terrain, earlier.terrain)
+
+  // A turn is taken back whole or not at all.
+  claim identical(self, if succeeds { Game { ..earlier, seen: old @seen } } else { old self })
+
   for spot, cell in @terrain {
     if cell is :scar and earlier.terrain[spot] is not :scar { fail Refusal.left_a_scar }
   }

@@ -114,6 +114,39 @@ pub spec fn is_paid_for(before: Game, action: Action, after: Trip, pack: Pack) -
     and after.sack == trip.sack + cell.worth()
 }
 
+// Whether both games are on a trip, and differ only in what a turn underground can change.
+pub spec fn is_same_trip(earlier: Game, later: Game) -> Bool {
+  earlier.trip is some(was)
+    and later.trip is some(trip)
+    and ground.buried_worth(earlier.terrain) + was.sack
+      == ground.buried_worth(later.terrain) + trip.sack
+    and (earlier.seed, earlier.trips_begun, earlier.banked, earlier.lost, earlier.record)
+      == (later.seed, later.trips_begun, later.banked, later.lost, later.record)
+    and (earlier.stage, earlier.earlier_hauls, earlier.spent, earlier.best_season)
+      == (later.stage, later.earlier_hauls, later.spent, later.best_season)
+}
+
+// Whether `after` is the game as it was, except that it keeps what `later` has lit.
+pub spec fn is_taken_back(earlier: Game, later: Game, after: Game) -> Bool {
+  is_same_trip(earlier, after)
+    and (after.terrain, after.veins, after.trip, after.pack)
+      == (earlier.terrain, earlier.veins, earlier.trip, earlier.pack)
+    and after.seen == later.seen
+}
+
+// Whether the miner has no more amber or gear of any kind than they had.
+pub spec fn is_no_richer(earlier: Game, after: Game) -> Bool {
+  earlier.trip is some(was)
+    and after.trip is some(trip)
+    and trip.sack <= was.sack
+    and after.banked <= earlier.banked
+    and brought_home(after) - after.spent <= brought_home(earlier) - earlier.spent
+    and trip.swings <= was.swings
+    and trip.props <= was.props
+    and trip.clamps <= was.clamps
+    and every tool: Tool { after.pack.count(tool) <= earlier.pack.count(tool) }
+}
+
 // The worth of all the amber that has reached camp this season.
 pub spec fn brought_home(game: Game) -> Int { game.earlier_hauls + game.banked }
 
