@@ -19,12 +19,16 @@ Choose a way in, dig to some amber, and walk out into the open air to keep it. T
 | `c` | Clamp the vein that you're standing on, which dries all its branches beyond you until the trip ends. You have 2 free clamps a trip |
 | `i` | Set an iron clamp, if you've bought one. It also holds through the night, until your next trip ends |
 | `.` | Wait a turn |
+| `u` | Underground, take back your last turn, unless it left a scar |
 | `g` | Give up the trip, its sack and your pack |
 | `b` | At camp, open the store. Esc closes it |
 | `n` | At camp, leave for the next mountain, or on the fifth, end the season |
 | `?`, `q` | Help with a legend, and quit |
 
 Coming back by your own tunnel saves a way in. A vein goes on feeding its walls once you've dug it out, so to keep your tunnel open, follow a vein inward and clamp it behind you.
+
+### Taking back a turn
+`u` puts everything back as it was before your last step, swing, prop, clamp or wait, except that what the lamp has lit stays lit. It's free, and is saved at once. It goes back one turn only, and you can use it again after any new turn. There's nothing to take back at camp, or just after going in, taking a turn back or reopening the game. A scar is for ever, so a turn in which a cell closed can't be taken back.
 
 ### The season
 The five mountains start with 9, 7, 5, 4 and 3 ways in. Amber that you bring home goes into your purse, and counts toward that mountain's haul. The verdict and the record go by the haul, which spending never lowers. Your purse and pack come with you to the next mountain. When you end the season, your purse is your score, and the best score is kept. The next season starts with an empty purse and pack.
@@ -46,15 +50,16 @@ An iron clamp, which shows as Ø, holds through the night after its trip, howeve
 - **Veins.** A vein has no gaps, and works if no clamp is between it and the heart. A clamp dries the vein in its cell and the branches beyond it, and no others.
 - **Counts.** The count that's worked out for an open cell is exactly the turn on which it closes if you wait, and a cell with no count never closes while you wait. During a trip, the map takes its counts from the game as it stands. Drawing them is only tested.
 - **Turns.** While a trip goes on, each action does its one job, uses up just the tool that it needs, from the free kit before the pack, and is followed by one turn of healing. None makes a cell close sooner than waiting would have, so no count drops by more than one in a turn.
-- **Refusals.** You can always wait or give up, and step into open tunnel or out into the sky. You can dig rock and amber, prop, and clamp a working vein for as long as your tools last, and at camp you can take any way in. Everything else is refused, and changes nothing. Which reason you're given is only tested.
+- **Refusals.** You can always wait or give up, and step into open tunnel or out into the sky. You can dig rock and amber, prop, and clamp a working vein for as long as your tools last, and at camp you can take any way in. Any other such action is refused, and changes nothing. Which reason you're given is only tested.
+- **Taking back.** It restores the game exactly as it was before your last turn, except that what's lit stays lit, or else it changes only the message. It never leaves you with more amber or gear than you had before that turn. It works once after any turn that began and ended underground, if, and only if, it would remove no scar. A refused action doesn't use it up. That the help and the questions don't either, and that the extra light makes no difference to later play, are only tested.
 - **Being caught.** A trip ends only when you walk out, give up or are caught. You're caught only by entering or staying in a cell whose count is 1, and then always, unless you prop or clamp. A prop always saves you, and a clamp does if, and only if, it slows your walls enough. You're never inside solid ground.
-- **The night.** However a trip ends, every clamp slips except an iron one from that trip, which slips when the next trip ends. No clamp comes off at any other time. The mountain then heals by the same rule until nothing more can. Working out the night or the counts never loops for ever.
+- **The night.** However a trip ends, every clamp slips except an iron one from that trip, which slips when the next trip ends. No clamp comes off at any other time, unless you take back the turn that set it. The mountain then heals by the same rule until nothing more can. Working out the night or the counts never loops for ever.
 - **Scars.** No action removes a scar, and nothing in the interface does, except leaving for a new mountain. That leaving needs a yes is only tested.
 - **Amber.** The amber in the ground, in your sack, in the haul and in lost sacks always adds up to the same total, for as long as you stay on one mountain. Only walking out adds to the haul, and only being caught or giving up loses a sack.
 - **The purse.** It's exactly what you've brought home this season less what you've paid, and is never below 0. A purchase succeeds if, and only if, you're at camp, it all fits and you can pay. It then takes the price above, adds that one item, and changes nothing else, and a refused one changes nothing at all. Which reason you're given is only tested.
-- **The pack.** Only buying adds to it, and it's never worth more than you've paid this season. Walking out keeps what's left of it, and being caught or giving up empties it.
+- **The pack.** Only buying adds to it, though taking back a turn returns the tool that the turn used. It's never worth more than you've paid this season. Walking out keeps what's left of it, and being caught or giving up empties it.
 - **The season.** Leaving a mountain keeps the purse and the pack, and the record becomes the better of itself and the haul. Leaving the fifth empties both, and keeps the better of the purse and the best season.
-- **Saving.** What a save writes decodes to exactly the same game. If there's a saved game, play carries on from it, and nothing is saved until a lock has been taken and any saved game has been read. Each save first finds that the folder is the one it locked, or else locks it and then finds no saved game in it. No file is removed, and a save replaces just one. However the screen closes, there's one more try at saving. That every turn and purchase is saved, that the lock is kept, telling one folder from another, and that the checks and the save use the same folder, are only tested.
+- **Saving.** What a save writes decodes to exactly the same game. If there's a saved game, play carries on from it, and nothing is saved until a lock has been taken and any saved game has been read. Each save first finds that the folder is the one it locked, or else locks it and then finds no saved game in it. No file is removed, and a save replaces just one. However the screen closes, there's one more try at saving. That every turn, purchase and taking back is saved, that the lock is kept, telling one folder from another, and that the checks and the save use the same folder, are only tested.
 
 ## What isn't
 These are only tested: growing a mountain (20,000 seeds), which ways in each one keeps, the size of the free kit, what each kind of amber is worth, the lamp, that no count outgrows its cell's three digits, the "way out" and "in reach" figures, the screen and its keys, and the save file, under kills, power cuts, a full disk, other copies of the game, and a folder that's removed or replaced during play. It's proved that the code for veins never panics, but not that the rest doesn't.
@@ -68,7 +73,7 @@ A saved game is checked at run time as it's read, and one that can't be read is 
 | sap, healing, forecast | Where sap reaches, a turn of healing, and the counts |
 | game, lamp, routes | The miner's actions and purse, what they've seen, and where they can get to |
 | season, gear | The ways in that each mountain keeps, and the store's prices and the pack |
-| rules, delay | The terms of the claims about a turn or a purchase, and the proof that acting never hastens a closing |
+| rules, delay | The terms of the claims about a turn, taking one back or a purchase, and the proof that acting never hastens a closing |
 | generate | A mountain from a seed |
 | app, view, map, store, help | The interface |
 | main, save | The terminal and the save folder |
