@@ -46,23 +46,27 @@ Each trip starts with the free kit plus your pack, and the free kit is used firs
 An iron clamp, which shows as Ø, holds through the night after its trip, however that trip ends, and even if its own cell turns to scar. So the tunnels that it keeps dry are still open in the morning, and their way in is saved. It slips when your next trip ends, before that night.
 
 ## What's proved
-- **Healing.** A cell heals if, and only if, it's open and has a solid wall that's connected to a working vein, through at most four steps of living ground. A working vein counts whether it's solid or dug out, but an open cell is never a wall. Digging out a cell of a working vein leaves all other ground just as well fed. The nearer the vein, the faster the cell heals. If you wait, a cut on a working vein, with living ground beside it and no prop, closes within 15 turns. A propped cell stays open for all of its prop's turns. Otherwise, the 10 to 40 turns that a cut lasts are only tested.
+The proofs cover what each action does, but not the keys and the screen. It's only tested that a key plays the right action, just once, and that the screen shows the right counts, figures and reasons.
+
+- **Healing.** A cell heals if, and only if, it's open and has a solid wall that's connected to a working vein, through at most four steps of living ground. The nearer the vein, the faster the cell heals. A propped cell stays open for as long as its prop lasts.
 - **Veins.** A vein has no gaps, and works if no clamp is between it and the heart. A clamp dries the vein in its cell and the branches beyond it, and no others.
-- **Counts.** The count that's worked out for an open cell is exactly the turn on which it closes if you wait, and a cell with no count never closes while you wait. During a trip, the map takes its counts from the game as it stands. Drawing them is only tested.
+- **Dug-out veins.** Digging out a cell of a working vein leaves all other ground just as well fed. If you wait, that cell closes within 15 turns, provided that it has living ground beside it and no prop.
+- **Counts.** An open cell's count is exactly the turn on which it closes if you wait, and a cell whose count is ∞ never closes while you wait. During a trip, the counts are worked out from the game as it stands.
 - **Turns.** While a trip goes on, each action does its one job, uses up just the tool that it needs, from the free kit before the pack, and is followed by one turn of healing. None makes a cell close sooner than waiting would have, so no count drops by more than one in a turn.
-- **Refusals.** You can always wait or give up, and step into open tunnel or out into the sky. You can dig rock and amber, prop, and clamp a working vein for as long as your tools last, and at camp you can take any way in. Any other such action is refused, and changes nothing. Which reason you're given is only tested.
-- **Taking back.** It restores the game exactly as it was before your last turn, except that what's lit stays lit, or else it changes only the message. It never leaves you with more amber or gear than you had before that turn. It works once after any turn that began and ended underground, if, and only if, it would remove no scar. A refused action doesn't use it up. That the help and the questions don't either, and that the extra light makes no difference to later play, are only tested.
+- **Refusals.** You can always wait or give up, and step into open tunnel or out into the sky. You can dig rock and amber, prop, and clamp a working vein for as long as your tools last, and at camp you can take any way in. Any other step, swing, prop or clamp is refused, and changes nothing.
+- **Taking back.** You can take back your last turn if, and only if, it began and ended underground, left no scar, and you haven't since taken it back or reopened the game. The game is then exactly as it was before that turn, except that what's lit stays lit, so you never gain amber or gear. Otherwise only the message changes. You can still take a turn back after a refused action. It's only tested that you can after the help or a question, and that the extra light makes no difference to later play.
 - **Being caught.** A trip ends only when you walk out, give up or are caught. You're caught only by entering or staying in a cell whose count is 1, and then always, unless you prop or clamp. A prop always saves you, and a clamp does if, and only if, it slows your walls enough. You're never inside solid ground.
-- **The night.** However a trip ends, every clamp slips except an iron one from that trip, which slips when the next trip ends. No clamp comes off at any other time, unless you take back the turn that set it. The mountain then heals by the same rule until nothing more can. Working out the night or the counts never loops for ever.
+- **The night.** However a trip ends, every clamp slips except an iron one from that trip, which slips when the next trip ends. The mountain then heals, as it does by day, until nothing more can. No clamp comes off at any other time, unless you take back the turn that set it. Working out the night or the counts never loops for ever.
 - **Scars.** No action removes a scar, and nothing in the interface does, except leaving for a new mountain. That leaving needs a yes is only tested.
 - **Amber.** The amber in the ground, in your sack, in the haul and in lost sacks always adds up to the same total, for as long as you stay on one mountain. Only walking out adds to the haul, and only being caught or giving up loses a sack.
-- **The purse.** It's exactly what you've brought home this season less what you've paid, and is never below 0. A purchase succeeds if, and only if, you're at camp, it all fits and you can pay. It then takes the price above, adds that one item, and changes nothing else, and a refused one changes nothing at all. Which reason you're given is only tested.
+- **The purse.** It's exactly what you've brought home this season less what you've paid, and is never below 0. A purchase succeeds if, and only if, you're at camp, it all fits and you can pay. It then takes the price above, adds that one item, and changes nothing else. A refused one changes nothing at all.
 - **The pack.** Only buying adds to it, though taking back a turn returns the tool that the turn used. It's never worth more than you've paid this season. Walking out keeps what's left of it, and being caught or giving up empties it.
-- **The season.** Leaving a mountain keeps the purse and the pack, and the record becomes the better of itself and the haul. Leaving the fifth empties both, and keeps the better of the purse and the best season.
-- **Saving.** What a save writes decodes to exactly the same game. If there's a saved game, play carries on from it, and nothing is saved until a lock has been taken and any saved game has been read. Each save first finds that the folder is the one it locked, or else locks it and then finds no saved game in it. No file is removed, and a save replaces just one. However the screen closes, there's one more try at saving. That every turn, purchase and taking back is saved, that the lock is kept, telling one folder from another, and that the checks and the save use the same folder, are only tested.
+- **The season.** When you leave a mountain, its haul becomes the record if it's higher. Your purse and pack come along, except from the fifth. There the purse becomes the best season if it's higher, and both are emptied.
+- **Saving.** What a save writes can be read back as exactly the game that it was given. If a saved game is found, play carries on from it. It's only tested that your latest game is saved, after every change and before quitting, and to the file that the next run reads.
+- **Other games.** Nothing is saved until a folder has been locked and any game in it has been read. Each save first checks that the folder is the locked one, or else locks the new one and finds no game in it. No file is removed, and a save replaces just one. It's only tested that the lock is kept, that one folder is told from another, and that the save goes to the folder that was checked. The checks don't cover the file itself: one that's swapped in during play is saved over, and so is one that a second window reaches through a link (see REVIEWS.md).
 
 ## What isn't
-These are only tested: growing a mountain (20,000 seeds), which ways in each one keeps, the size of the free kit, what each kind of amber is worth, the lamp, that no count outgrows its cell's three digits, the "way out" and "in reach" figures, the screen and its keys, and the save file, under kills, power cuts, a full disk, other copies of the game, and a folder that's removed or replaced during play. It's proved that the code for veins never panics, but not that the rest doesn't.
+These are only tested too: growing a mountain (20,000 seeds), which ways in each one keeps, the size of the free kit, the 10 to 40 turns that a cut lasts and the 12 that a prop adds, what each kind of amber is worth, the lamp, that no count outgrows its cell's three digits, the "way out" and "in reach" figures, and the save file, under kills, power cuts, a full disk, other copies of the game, and a folder that's removed or replaced during play. It's proved that the code for veins never panics, but not that the rest doesn't.
 
 A saved game is checked at run time as it's read, and one that can't be read is left alone. That its checksum catches damage is only tested. A save from a build that had no checksums is still read, and gains one on your next turn. One from before there were seasons opens as mountain 1, with its amber in your purse. Both are only tested. Earlier builds can't read today's saves, and report them as damaged.
 
