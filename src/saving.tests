@@ -9,7 +9,7 @@ import ./save
 
 with scenarios
 
-fn screen(program: HostProcess) -> Text {
+pub fn screen(program: HostProcess) -> Text {
   var pane = tui.Pane.new(80, 24, 0)
   _ = pane.push(program.terminal_output().bytes)
   pane.frame(0).text()
@@ -18,7 +18,7 @@ fn screen(program: HostProcess) -> Text {
 fn start_game() -> HostProcess { start_command("--save saves --seed 1", has_terminal: true) }
 
 // Types the keys, and waits for the screen to show the text.
-fn press(program: HostProcess, keys: Str, expected: Str) {
+pub fn press(program: HostProcess, keys: Str, expected: Str) {
   program.type_text(keys)
   expect becomes_true(5s, () => screen(program).contains(expected))
 }
@@ -144,21 +144,21 @@ test "a kill, a power cut or a failing disk during a save leaves a whole game" {
   })
 }
 
-fn saved_game() -> Game {
+pub fn saved_game() -> Game {
   contents = read_file_bytes("saves/mountain.save") else panic("there's no saved game")
   save.decode(contents) else panic("the saved game is damaged")
 }
 
-fn start_mountain(seed: u32) -> HostProcess {
+pub fn start_mountain(seed: u32) -> HostProcess {
   start_command("--save saves --seed {seed}", has_terminal: true)
 }
 
-fn quit(program: HostProcess) -> Int? {
+pub fn quit(program: HostProcess) -> Int? {
   program.type_text("q")
   program.wait_for_exit(5s)
 }
 
-fn remove_folder() { main_host().run_function(() => io.remove_tree("saves")) }
+pub fn remove_folder() { main_host().run_function(() => io.remove_tree("saves")) }
 
 test "a window whose folder was deleted doesn't save over the game that's there now" {
   scenarios.run(main.main, autostart: false, () => {
@@ -342,7 +342,7 @@ test "whatever is done to the folder, each game is saved over by its own window 
 
 // Types the keys and pauses the window before one of its file operations. Returns false if it has
 // too few of them, and so `meanwhile` wasn't called.
-fn interrupt(program: HostProcess, keys: Str, operation: Int, meanwhile: concurrent fn()) -> Bool {
+pub fn interrupt(program: HostProcess, keys: Str, operation: Int, meanwhile: concurrent fn()) -> Bool {
   (_, interruption) = sim.pause_at_file_operation(
     operation,
     1m,
