@@ -4,8 +4,10 @@ import io
 import server/scenarios {
   HostProcess, main_host, read_file_bytes, remove_file, start_command, write_file,
 }
+import ./game { Game }
 import ./main
-import ./saving { press, quit, screen, start_mountain }
+import ./save
+import ./saving { interrupt, press, quit, screen, start_mountain }
 import ./season_trips { first_trip }
 
 with scenarios
@@ -112,5 +114,164 @@ test "an exact copy of the save file is as good as the file itself" {
     press(program, "\r", "Pick 19")
     expect not screen(program).contains("Not saved") and quit(program) == 0
     check_next_run("saves", ["Purse 15", "Pick 19", "38 turns to spare"])
+  })
+}
+
+// Both windows reach one file. The outer one gets there through a link.
+table Window | folder: Str {
+  inner      | "games/trial"
+  outer      | "games"
+}
+
+const shared_file = "games/trial/mountain.save"
+const earlier_builds_save: [u8] = embed "samples/before_seasons.save"
+
+// These keys play no turn, and the game has no use for the first.
+const idle_keys = ["x", "u", "nn", "??"]
+
+// What a player can do with two windows and a shell. A window that's open makes a move, and one
+// that isn't is started.
+type Step =
+  | play(Window)
+  | idle(Window, u8)
+  | quit(Window)
+  | delete
+  | cut_short(u8)
+  | back_up
+  | restore
+
+type Steps = List<Step> where it.size <= 24
+
+// A game is known by its mountain's seed. `own` is what the window last read or wrote.
+data ModelWindow { program: HostProcess, game: u32, own: List<u8>? }
+
+type Model { windows: Map<Window, ModelWindow> = Map(), backup: List<u8> }
+
+// Returns why the window can't keep its game in a file that holds this, if it can't.
+fn refusal(window: Window, own: List<u8>?, found: List<u8>?) -> Text? {
+  // A link has to lead to a file that's already there.
+  if found is none {
+    return if window is :outer { "no such file or folder" } else { none }
+  }
+
+  if found == own { none } else { "the save file has changed" }
+}
+
+// Checks what a window did to a file that held `before`, and returns why it couldn't save.
+fn Model.check_file(edit self, window: Window, before: List<u8>?) -> Text? {
+  edit open = @windows[window]
+  after = read_file_bytes(shared_file)
+  reason = refusal(window, open.own, before)
+  if reason is none {
+    expect after is some(contents) and save.decode(contents)?.seed == open.game
+    open.own = after
+  } else {
+    expect after == before
+  }
+
+  reason
+}
+
+fn Model.press(edit self, window: Window, keys: Str, before: List<u8>?) {
+  program = @windows[window].program
+  program.type_text(keys)
+  scenarios.wait(1s)
+  if @check_file(window, before) is some(reason) {
+    expect screen(program).contains("Not saved: {reason}")
+  } else {
+    expect not screen(program).contains("Not saved")
+  }
+}
+
+fn Model.start(edit self, window: Window, seed: u32, before: List<u8>?) {
+  program = start_command("--save {window.folder} --seed {seed}", has_terminal: true)
+  var current = seed
+  if before is some(contents) {
+    current = save.decode(contents)?.seed else {
+      expect program.wait_for_exit(5s) == 1 and read_file_bytes(shared_file) == before
+      return
+    }
+  }
+
+  @windows[window] = ModelWindow { program, game: current, own: before }
+  @press(window, "", before)
+}
+
+fn Model.run(edit self, step: Step, seed: u32) {
+  before = read_file_bytes(shared_file)
+  match step {
+    :play(window) if not @windows.has(window) => @start(window, seed, before)
+    :idle(window, _) | :quit(window) if not @windows.has(window) => {}
+    :play(window) => {
+      // Leaving for the next mountain is always possible, and shows in the seed.
+      @windows[window].game += 1
+      @press(window, "ny", before)
+    }
+    :idle(window, choice) => @press(window, idle_keys[choice % idle_keys.size], before)
+    :quit(window) => {
+      program = @windows[window].program
+      exit_code = quit(program)
+      if @check_file(window, before) is some(reason) {
+        expect exit_code == 1 and program.terminal_output().contains("{reason}\r\n")
+      } else {
+        expect exit_code == 0
+      }
+
+      @windows.swap_remove(window)
+    }
+    :delete => if before is not none { remove_file(shared_file) }
+    :cut_short(size) => write_file(shared_file, (before else []).first_items(size))
+    :back_up => if before is some(contents) { @backup = contents }
+    :restore => write_file(shared_file, @backup)
+  }
+}
+
+test "whatever is done to the file, a window saves over only its own, and says if it can't" (
+  steps: Steps,
+) {
+  scenarios.run(main.main, autostart: false, () => {
+    var model = Model { backup: copy earlier_builds_save }
+    model.run(:play(:inner), 0)
+    link_games_to_trial()
+    model.run(:play(:outer), 0)
+    for nth, step in steps { model.run(step, u32(100 * (nth + 1))) }
+  })
+}
+
+test "a file that's put back during a save is kept, unless it comes just before the rename" {
+  var losses = 0
+  for operation in 1..=100 {
+    scenarios.run(main.main, autostart: false, () => {
+      program = open_window("saves")
+      has_arrived = interrupt(program, "\r", operation, () => write_file(file, earlier_builds_save))
+      if operation == 100 { expect not has_arrived }  // So no operation was left out.
+      if has_arrived and read_file_bytes(file) != copy earlier_builds_save { losses += 1 }
+    })
+  }
+
+  expect losses <= 1
+}
+
+test "when two windows save one file at the same time, just one of them succeeds" {
+  scenarios.run(main.main, autostart: false, () => {
+    first = open_window("games/trial")
+    link_games_to_trial()
+
+    // The second has read the file by the time that it tries to save a game of its own.
+    operation = each(1..=100)
+    has_run = interrupt(first, "\r", operation, () => main_host().run_function(() => {
+      with save.Held = save.Holder.new() {
+        save.lock("games")
+        _ = save.read("games")
+        save.write("games", Game.new(2)) catch _ { return }
+        io.save("second has saved", "")
+      }
+    }))
+
+    if operation == 100 { expect not has_run }  // So no operation was left out.
+    has_saved = read_file_bytes("second has saved") is not none
+    expect quit(first) == (if has_saved { 1 } else { 0 })
+    contents = read_file_bytes(shared_file) else panic("there's no saved game")
+    expect save.decode(contents)?.seed == (if has_saved { 2 } else { 14 })
   })
 }

@@ -220,7 +220,7 @@ type Steps = List<Step> where it.size <= 24
 // A window is known by its number, a game by its mountain's seed, and a folder by its position in
 // `Model.folders`.
 data ModelFolder { game: u32? = none, owner: Window? = none }
-data ModelWindow { program: HostProcess, game: u32, is_saved: Bool = true }
+data ModelWindow { program: HostProcess, game: u32 }
 
 type Model {
   folders: List<ModelFolder> = [],
@@ -245,14 +245,13 @@ fn Model.release(edit self, window: Window) {
 // A window saves in a folder that's its own, or that has no game and no owner, and in no other.
 // Returns why its game isn't saved, if it isn't.
 fn Model.save(edit self, window: Window) -> Text? {
-  at = @saves else return if @windows[window].is_saved { none } else { "no such file or folder" }
+  at = @saves else return "no such file or folder"
   if @folders[at].owner != window and @folders[at] != ModelFolder {} {
     return "another game has the folder"
   }
 
   @release(window)
   @folders[at] = ModelFolder { game: @windows[window].game, owner: window }
-  @windows[window].is_saved = true
   none
 }
 
@@ -276,7 +275,6 @@ fn Model.move(edit self, window: Window) {
   program.type_text("ny")
   scenarios.wait(1s)
   @windows[window].game += 1
-  @windows[window].is_saved = false
   if @save(window) is some(reason) {
     expect screen(program).contains("Not saved: {reason}")
   } else {
@@ -342,7 +340,12 @@ test "whatever is done to the folder, each game is saved over by its own window 
 
 // Types the keys and pauses the window before one of its file operations. Returns false if it has
 // too few of them, and so `meanwhile` wasn't called.
-pub fn interrupt(program: HostProcess, keys: Str, operation: Int, meanwhile: concurrent fn()) -> Bool {
+pub fn interrupt(
+  program: HostProcess,
+  keys: Str,
+  operation: Int,
+  meanwhile: concurrent fn(),
+) -> Bool {
   (_, interruption) = sim.pause_at_file_operation(
     operation,
     1m,
