@@ -18,6 +18,8 @@
 12. I never have gear beyond the free kit that I haven't paid for.
 13. A turn is taken back whole or not at all. Apart from what the lamp has lit, play then goes on exactly as if I had never taken that turn.
 14. Taking back a turn never leaves me with more amber or gear than I had before that turn.
+15. A window never saves over anything but what it last read or wrote itself.
+16. If quitting exits with 0, the save file holds the game that I was playing.
 
 ## Other rules
 - "The current supply" is the veins that are working now. A count allows for the walls that will close first and pass sap on, so it's the very turn on which the cell will close if the miner only waits.
@@ -47,5 +49,8 @@
 - A save that's damaged is reported and left alone, and the program exits with 1.
 - Only one copy of the game at a time can use a save folder.
 - If the save folder is removed or replaced during play, the game takes over the new one only if that has no saved game, not even a damaged one, and no other copy is using it. It then has the folder to itself. Otherwise it writes nothing, and the save fails with "another game has the folder". Any key finds this out, even `q`.
-- While there's no save folder at all, each new turn's save fails. The folder isn't made again, and one that was renamed isn't followed.
-- mountain.save may be a link, but only to a file that's already in the save folder.
+- While there's no save folder at all, every save fails, even on quitting with no new turn to save. The folder isn't made again, and one that was renamed isn't followed.
+- mountain.save may be a link, but only to a file that's already in the save folder. If that file is removed during play, it isn't made again through the link, and every save fails.
+- A save file is judged by its bytes alone. An exact copy is as good as the file, and an older save of the very same game counts as a change. Once the window's own bytes are put back, or the file is taken away, the next key saves again.
+- A save that fails may still have replaced the file, so the window also counts what it last tried to write as its own.
+- A save file that can't be read during play is left alone, and the save fails with that reason.

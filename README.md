@@ -8,6 +8,8 @@ Dig for amber inside a living mountain. Your tunnels knit shut behind you, and l
 
 It fits a UTF-8 terminal of 80 by 24, and on a smaller one the map follows you and Page Down scrolls the help. The figures need 46 columns. The game is saved after every turn and every purchase, so you can quit at any time. It's kept in the folder mountain-that-heals, under `$XDG_DATA_HOME`, or else `$LOCALAPPDATA`, or else `~/.local/share`.
 
+Every key checks the save file, even `q`. If it's missing from its folder, your game is saved again. If it holds anything but what this window last read or wrote, it's left alone, and you play on under "Not saved: the save file has changed". Quitting then exits with 1, and your unsaved turns are lost. To keep them instead, move that file away first. There's one limit: a save takes a last look at the file just before it replaces it, so a file that you or another program swap in at that very instant is saved over. Two windows of the game take turns, so they don't do that to each other.
+
 ## How to play
 Choose a way in, dig to some amber, and walk out into the open air to keep it. The richest lies deep, around the heart. Each open cell shows how many turns it has left, or ∞ if no sap reaches it. If yours closes, you lose your sack and your pack. A mountain is finished when no more amber is in reach.
 
@@ -62,11 +64,11 @@ The proofs cover what each action does, but not the keys and the screen. It's on
 - **The purse.** It's exactly what you've brought home this season less what you've paid, and is never below 0. A purchase succeeds if, and only if, you're at camp, it all fits and you can pay. It then takes the price above, adds that one item, and changes nothing else. A refused one changes nothing at all.
 - **The pack.** Only buying adds to it, though taking back a turn returns the tool that the turn used. It's never worth more than you've paid this season. Walking out keeps what's left of it, and being caught or giving up empties it.
 - **The season.** When you leave a mountain, its haul becomes the record if it's higher. Your purse and pack come along, except from the fifth. There the purse becomes the best season if it's higher, and both are emptied.
-- **Saving.** What a save writes can be read back as exactly the game that it was given. If a saved game is found, play carries on from it. It's only tested that your latest game is saved, after every change and before quitting, and to the file that the next run reads.
-- **Other games.** Nothing is saved until a folder has been locked and any game in it has been read. Each save first checks that the folder is the locked one, or else locks the new one and finds no game in it. No file is removed, and a save replaces just one. It's only tested that the lock is kept, that one folder is told from another, and that the save goes to the folder that was checked. The checks don't cover the file itself: one that's swapped in during play is saved over, and so is one that a second window reaches through a link (see REVIEWS.md).
+- **Saving.** What a save is given to write can be read back as exactly the game that's being saved. If a saved game is found, play carries on from it. Quitting succeeds only if a last save of the game that you were playing does, and a save succeeds only if it has written that game or has just read it from the file. It's only tested that every key brings a save, that a failure gives exit code 1, and that the file is the one that the next run reads.
+- **Other games.** Nothing is saved until a folder has been locked and any game in it has been read. Each save first checks that the folder is the locked one, or else locks the new one and finds no game in it. It then reads the file, and goes on only if that's missing or holds what the window has on record as its own. No file is removed, and a save replaces just one. It's only tested that the record is of what the window last read or wrote, that the lock is kept, that one folder is told from another, that the save goes to the folder that was checked, and that a file that arrives during a save is noticed, within the limit above.
 
 ## What isn't
-These are only tested too: growing a mountain (20,000 seeds), which ways in each one keeps, the size of the free kit, the 10 to 40 turns that a cut lasts and the 12 that a prop adds, what each kind of amber is worth, the lamp, that no count outgrows its cell's three digits, the "way out" and "in reach" figures, and the save file, under kills, power cuts, a full disk, other copies of the game, and a folder that's removed or replaced during play. It's proved that the code for veins never panics, but not that the rest doesn't.
+These are only tested too: growing a mountain (20,000 seeds), which ways in each one keeps, the size of the free kit, the 10 to 40 turns that a cut lasts and the 12 that a prop adds, what each kind of amber is worth, the lamp, that no count outgrows its cell's three digits, the "way out" and "in reach" figures, and the save file, under kills, power cuts, a full disk, other copies of the game, and a file or a folder that's removed or replaced during play. It's proved that the code for veins never panics, but not that the rest doesn't.
 
 A saved game is checked at run time as it's read, and one that can't be read is left alone. That its checksum catches damage is only tested. A save from a build that had no checksums is still read, and gains one on your next turn. One from before there were seasons opens as mountain 1, with its amber in your purse. Both are only tested. Earlier builds can't read today's saves, and report them as damaged.
 

@@ -28,32 +28,22 @@ const time_to_stop = 5s
 
 type Failure { message: LogLine }
 
-// `saved` is the game that the locked folder is known to hold.
-type State { app: App, saved: Game? }
-
-fn save_changes(folder: Path, edit state: State) {
-  if state.saved == state.app.game and not save.is_replaced(folder) { return }
-
-  // A save that fails may still have replaced the file.
-  state.saved = none
-  save.write(folder, state.app.game)
-  state.saved = state.app.game
-}
-
-// This runs before each pass of the view, so a turn is on the disk before it's on the screen. After
-// a failure, play goes on under a warning, and the next key tries again.
-fn autosave(folder: Path, edit state: State) {
-  state.app.warning = none
-  save_changes(folder, edit state) catch e {
-    state.app.warning = match e {
+// This runs before each pass of the view, so a turn is on the disk before it's on the screen, and
+// any key finds out if the save has gone or changed. After a failure, play goes on under a warning,
+// and the next key tries again.
+fn autosave(folder: Path, edit state: App) {
+  state.warning = none
+  save.write(folder, state.game) catch e {
+    state.warning = match e {
       io.Error(problem) => "Not saved: {problem.reason}"
       save.Taken(taken) => "Not saved: {taken}"
+      save.Changed(changed) => "Not saved: {changed}"
     }
   }
 }
 
 // Takes over the terminal, runs the view until it ends, and then puts the terminal back.
-fn run_on_screen(folder: Path, edit state: State) -> ui.Ending {
+fn run_on_screen(folder: Path, edit state: App) -> ui.Ending {
   // Replacing the whole App would get round its claim about scars.
   claim never uses App.new except [App.confirm]
 
@@ -61,7 +51,7 @@ fn run_on_screen(folder: Path, edit state: State) -> ui.Ending {
     options = ui.Options { uses_mouse: false, uses_alt: false }
     ui.run(edit state, options, (edit draft, edit provider) => with ui.View = edit provider {
       autosave(folder, edit draft)
-      view.show(edit draft.app)
+      view.show(edit draft)
     })
   }) catch e {
     fail Failure { message: "can't use the terminal: {e}" }
@@ -75,11 +65,17 @@ fn run_on_screen(folder: Path, edit state: State) -> ui.Ending {
 fn play(options: Options) -> ui.Ending {
   // If there's a saved game, play carries on from it, whatever the options say.
   claim before run_on_screen(_, start) {
-    last save.read returned found and (found is none or found == start.app.game)
+    last save.read returned found and (found is none or found == start.game)
   }
 
-  // However the screen closes, there's one more try at saving.
-  claim after run_on_screen(_, _) returned _ { save_changes called }
+  // Reading the file again would make whatever it then held this window's to save over.
+  claim save.read.calls.size <= 1
+
+  // However the screen closes, there's one more try at saving, and it's a failure if that fails.
+  claim after run_on_screen(_, _) returned _ { save.write called }
+  claim if succeeds {
+    after run_on_screen(_, played) returned _ { save.write(current: played.game) returned _ }
+  }
 
   folder =
     options.save?.path() else (save.default_folder() catch e { fail Failure { message: "{e}" } })
@@ -101,9 +97,9 @@ fn play(options: Options) -> ui.Ending {
   }
 
   current = saved else Game.new(options.seed else u32(Random.below(1_000_000)))
-  var state = State { app: App.new(current), saved }
+  var state = App.new(current)
   ending = run_on_screen(folder, edit state)
-  as_cleanup(() => save_changes(folder, edit state)) catch e {
+  as_cleanup(() => save.write(folder, state.game)) catch e {
     fail Failure { message: "your last turns weren't saved: {e}" }
   }
 

@@ -112,35 +112,36 @@ test "after a save has failed, the next one always writes" {
   var inner = Game.on(sketch.terrain(" ..#H"), sketch.veins_of(" ..#H"))
   _ = inner.act(:enter(1))
   _ = inner.act(:step(:right))
-  var state = State { app: App.new(inner), saved: none }
-  save_changes("saves", edit state)
+  var state = App.new(inner)
+  save.write("saves", state.game)
 
-  state.app.act(:step(:left))
+  state.act(:step(:left))
   if each(true, false) {
     Fs.syncs_before_failure = 1  // The file's sync works, and the folder's doesn't.
     autosave("saves", edit state)
     Fs.syncs_before_failure = none
-    expect state.app.warning is not none and save.read("saves") == state.app.game
+    expect state.warning is not none
+    expect save.decode(io.read("saves/mountain.save")) == state.game
   } else {
     simulate(() => autosave("saves", edit state))
   }
 
-  state.app.act(:step(:right))
-  expect state.app.game == inner
-  save_changes("saves", edit state)
+  state.act(:step(:right))
+  expect state.game == inner
+  save.write("saves", state.game)
   expect save.read("saves") == inner
 }
 
 test "once there's room on the disk, the turn is saved and the warning goes" {
   save.lock("saves")
-  var state = State { app: App.new(Game.new(1)), saved: none }
+  var state = App.new(Game.new(1))
   Fs.free_bytes = 0
   autosave("saves", edit state)
-  expect state.app.warning is not none
+  expect state.warning is not none
 
   Fs.free_bytes = 1_000_000
   autosave("saves", edit state)
-  expect state.app.warning is none and save.read("saves") == state.app.game
+  expect state.warning is none and save.read("saves") == state.game
 }
 
 test "the game is kept under XDG_DATA_HOME if that's set, and otherwise under HOME" {

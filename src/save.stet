@@ -11,6 +11,9 @@ claim every saved: Game { decode(encode(saved)) == saved }
 
 const file_name = "mountain.save"
 
+// How long to wait for another window that's saving the same file, through a link.
+const time_for_a_turn = 2s
+
 pub data Unreadable {}
 
 // The folder has a saved game, or another copy of the game is using it.
@@ -18,6 +21,13 @@ pub data Taken {}
 
 pub Taken is Shown {
   fn text(self) -> LogLine { "another game has the folder" }
+}
+
+// The save file holds something other than what this window last read or wrote.
+pub data Changed {}
+
+pub Changed is Shown {
+  fn text(self) -> LogLine { "the save file has changed" }
 }
 
 // What the file holds. Damage often leaves a legal game, which only the checksum can tell apart.
@@ -44,13 +54,19 @@ pub fn default_folder() -> Path {
     else fail settings.invalid("HOME", "it isn't set, so name a folder with --save")
 }
 
-// A lock stays with its folder, which can be removed or renamed while another takes its path. So
-// this says which folder is locked. It's a port because the view's state is copied, and a lock
-// can't be.
-pub shared port Held = Holder { keep, is_folder }
+// What this window may save over. A lock stays with its folder, which can be removed or renamed
+// while another takes its path, and it doesn't protect the file. So this says which folder is
+// locked, and what the file should hold. It's a port because the view's state is copied, and put
+// back after a panic, which a lock and a save can't be.
+pub shared port Held = Holder { keep, is_folder, remember, attempt, recognize, is_in_doubt, size }
 
-// While the lock is open, no new folder can have the same identity.
-pub type Holder { held: (io.Lock, io.Stat)? = none }
+pub type Holder {
+  // While the lock is open, no new folder can have the same identity.
+  held: (io.Lock, io.Stat)? = none,
+  own: List<u8>? = none,  // what this window last read or wrote
+  // A save that fails may still have replaced the file, so this is what it would have written.
+  attempted: List<u8>? = none,
+}
 
 pub fn Holder.new() -> Holder { Holder {} }
 
@@ -60,6 +76,26 @@ fn Holder.keep(edit self, take taken: io.Lock, folder: io.Stat) { @held = (taken
 fn Holder.is_folder(self, found: io.Stat) -> Bool {
   @held is some((_, folder)) and folder.is_same_file(found)
 }
+
+// The file has been read or written, and holds this.
+fn Holder.remember(edit self, contents: [u8]) { (@own, @attempted) = (copy contents, none) }
+
+fn Holder.attempt(edit self, contents: [u8]) { @attempted = copy contents }
+
+// Returns whether this window may save over these contents.
+fn Holder.recognize(edit self, found: [u8]) -> Bool {
+  claim result == (old @own == copy found or old @attempted == copy found)
+  claim identical(self, Holder { ..old self, own: if result { copy found } else { old @own } })
+
+  if @attempted is some(contents) and contents == found { @own = contents }
+  @own is some(contents) and contents == found
+}
+
+// After a save has failed, what the file holds may not outlast a power cut.
+fn Holder.is_in_doubt(self) -> Bool { @attempted is not none }
+
+// A file that's any longer isn't this window's.
+fn Holder.size(self) -> Size { max(@own?.size else 0, @attempted?.size else 0) }
 
 fn identity(folder: io.Folder) -> io.Stat { folder.stat() else fail folder.error("", :missing) }
 
@@ -77,7 +113,7 @@ pub fn lock(path: Path) {
 }
 
 // Whether the path now leads to a folder other than the one that's locked.
-pub fn is_replaced(path: Path) -> Bool {
+fn is_replaced(path: Path) -> Bool {
   io.stat(path) is some(found) and found.kind is :folder and not Held.is_folder(found)
 }
 
@@ -111,35 +147,90 @@ pub fn read(folder: Path) -> Game? {
     any io.read(_, _) failed problem { problem.reason is :missing }
   }
 
+  claim before Held.remember(contents) { last io.read returned found and found == contents }
+
   contents = io.read("{folder}/{file_name}") catch io.Error { reason: :missing, .. } { return none }
 
-  decode(contents) else fail Unreadable {}
+  found = decode(contents) else fail Unreadable {}
+  Held.remember(contents)
+  found
 }
 
-// Fails with Taken, and writes nothing, if another game has the folder that's now at this path.
-pub fn write(path: Path, current: Game) {
-  claim before io.Folder.save(_, _, _, _, _) {
-    last Held.is_folder returned true or take_over returned _
+// Returns what the save file holds, or none if it's missing. Fails with Changed unless that's this
+// window's own.
+fn read_own(path: Path, folder: io.Folder) -> List<u8>? {
+  claim if succeeds and result is some(own) {
+    (any io.Folder.read(_, _, _) returned contents { contents == own })
+      and Held.recognize(own) returned true
   }
 
-  claim io.Folder.save.calls.size <= 1
+  claim if succeeds and result is none {
+    any io.Folder.read(_, _, _) failed problem { problem.reason is :missing }
+  }
+
+  // The file may be a link to another in the folder, which an open folder doesn't follow.
+  name = file_details.resolve_inside_text(path, file_name, :follow)
+  contents = folder.read(name, Held.size()) catch e {
+    match e.reason {
+      :missing => return none
+      :too_large | :changed | :is_folder | :not_file => fail Changed {}
+      else => fail e
+    }
+  }
+
+  if not Held.recognize(contents) { fail Changed {} }
+  contents
+}
+
+// Saves these contents, if the file is missing or still holds `own`.
+fn save_over(path: Path, own: List<u8>?, contents: [u8]) {
+  claim if succeeds { io.update returned _ }
+  claim before Held.attempt(attempted) { attempted == contents }
+  claim before Held.remember(written) { written == contents and io.update returned _ }
+
+  file = file_details.resolve_inside(path, file_name, :follow)
+  Held.attempt(contents)
+
+  // An update takes turns with other windows, and looks at the file again just before replacing it.
+  io.update(file, wait: time_for_a_turn, found => {
+    claim if succeeds { result == contents and (found is none or found == own) }
+
+    // It has opened the folder for itself, so that may not be the one that was checked.
+    if is_replaced(path) { fail Taken {} }
+    if found is some(held) and own != copy held { fail Changed {} }
+    copy contents
+  })
+
+  Held.remember(contents)
+}
+
+// Sees to it that the save file holds this game, and writes only if it has to. It leaves alone
+// another game's folder, and fails with Taken, or a file that isn't its own, and fails with
+// Changed.
+pub fn write(path: Path, current: Game) {
+  claim before save_over(_, _, _) { last Held.is_folder returned true or take_over returned _ }
+  claim before save_over(_, own, _) { last read_own returned found and found == own }
+  claim io.update.calls.size <= 1
+  claim never uses io.update except [save_over]
   claim never uses files except [
     files.read,
     io.Folder.open_to_edit,
     io.Folder.lock,
     io.sync_parent,
-    io.Folder.save,
+    io.update,
   ]
+
+  // Either the game has just been written, or the file has just been found to hold it.
   claim if succeeds {
-    any io.Folder.save(_, _, contents, _, is_durable) returned _ {
-      is_durable and decode(contents) == current
-    }
+    (any save_over(_, _, contents) returned _ { decode(contents) == current })
+      or (save_over never called
+        and any read_own(_, _) returned some(contents) { decode(contents) == current })
   }
 
-  // The folder is opened just once, so the one that's checked is the one that's written to.
   folder = io.Folder.open_to_edit(path) catch e { fail io.error("{path}/{file_name}", e.reason) }
   if not Held.is_folder(identity(folder)) { take_over(path, folder) }
 
-  // The file may be a link to another in the folder, which an open folder doesn't follow.
-  folder.save(file_details.resolve_inside_text(path, file_name, :follow), encode(current))
+  own = read_own(path, folder)
+  if own is some(contents) and not Held.is_in_doubt() and decode(contents) == current { return }
+  save_over(path, own, encode(current))
 }

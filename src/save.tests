@@ -50,6 +50,7 @@ test "a saved game with the miner inside solid ground is refused" {
 // Returns the bytes that are on the disk once this game has been saved.
 fn file_for(current: Game) -> List<u8> {
   lock("saves")
+  io.remove("saves/mountain.save")  // An earlier build's file for this game would be left as it is.
   write("saves", current)
   Fs.files["saves/mountain.save"]
 }
@@ -120,4 +121,31 @@ test "a save in a folder that has just been made outlasts a power cut" {
   write("saves", Game.new(1))
   Disk.restart(each(0..10))
   expect read("saves") == Game.new(1)
+}
+
+test "a save that failed after replacing the file is this window's own, and is finished later" {
+  lock("saves")
+  write("saves", Game.new(1))
+  Fs.syncs_before_failure = 1  // The file's sync works, and the folder's doesn't.
+  expect write("saves", Game.new(2)) fails io.Error { .. }
+  expect decode(io.read("saves/mountain.save")) == Game.new(2)
+
+  Fs.syncs_before_failure = none
+  latest = Game.new(each(2, 3))
+  write("saves", latest)
+  Disk.restart(each(0..10))
+  expect read("saves") == latest
+}
+
+test "a file that has grown, or a folder in its place, has changed too" {
+  lock("saves")
+  write("saves", Game.new(1))
+  if each(true, false) {
+    Fs.files["saves/mountain.save"].push(0)
+  } else {
+    io.remove("saves/mountain.save")
+    io.make_folders("saves/mountain.save")
+  }
+
+  expect write("saves", Game.new(each(1, 2))) fails Changed {}
 }

@@ -1,4 +1,5 @@
 // These tests change the save file behind the real program's back, on a simulated machine.
+import bytes
 import file_details
 import io
 import server/scenarios {
@@ -124,7 +125,9 @@ table Window | folder: Str {
 }
 
 const shared_file = "games/trial/mountain.save"
-const earlier_builds_save: [u8] = embed "samples/before_seasons.save"
+
+// Earlier builds saved the game by itself, so this window would write other bytes for it.
+const earlier_builds_save: List<u8> = bytes.encode(Game.new(7))
 
 // These keys play no turn, and the game has no use for the first.
 const idle_keys = ["x", "u", "nn", "??"]
@@ -230,7 +233,7 @@ test "whatever is done to the file, a window saves over only its own, and says i
   steps: Steps,
 ) {
   scenarios.run(main.main, autostart: false, () => {
-    var model = Model { backup: copy earlier_builds_save }
+    var model = Model { backup: earlier_builds_save }
     model.run(:play(:inner), 0)
     link_games_to_trial()
     model.run(:play(:outer), 0)
@@ -240,16 +243,48 @@ test "whatever is done to the file, a window saves over only its own, and says i
 
 test "a file that's put back during a save is kept, unless it comes just before the rename" {
   var losses = 0
-  for operation in 1..=100 {
+  for operation in 1..=80 {
     scenarios.run(main.main, autostart: false, () => {
       program = open_window("saves")
       has_arrived = interrupt(program, "\r", operation, () => write_file(file, earlier_builds_save))
-      if operation == 100 { expect not has_arrived }  // So no operation was left out.
-      if has_arrived and read_file_bytes(file) != copy earlier_builds_save { losses += 1 }
+      if operation == 80 { expect not has_arrived }  // So no operation was left out.
+      if has_arrived and read_file_bytes(file) != earlier_builds_save { losses += 1 }
     })
   }
 
-  expect losses <= 1
+  // It takes `io.update` this many operations to get from its last look to the rename.
+  expect losses <= 5
+}
+
+test "a file that's put back while a save waits for a slow disk is kept" {
+  scenarios.run(main.main, autostart: false, () => {
+    program = open_window("saves")
+    scenarios.set_disk_fault(:slow(10s))
+    program.type_text("\r")
+    scenarios.wait(1s)
+    write_file(file, earlier_builds_save)
+    scenarios.set_disk_fault(:ok)
+    scenarios.wait(1m)
+    expect screen(program).contains(warning) and read_file_bytes(file) == earlier_builds_save
+  })
+}
+
+test "a copy of the folder that takes its place at any point in a save isn't written to" {
+  scenarios.run(main.main, autostart: false, () => {
+    program = open_window("saves")
+    before = read_file_bytes(file) else panic("the game is saved")
+    write_file("copy/mountain.save", before)
+
+    operation = each(1..=80)
+    has_arrived = interrupt(program, "\r", operation, () => main_host().run_function(() => {
+      io.rename("saves", "old")
+      io.rename("copy", "saves")
+    }))
+
+    if operation == 80 { expect not has_arrived }  // So no operation was left out.
+    expect quit(program) == (if has_arrived { 1 } else { 0 })
+    expect (read_file_bytes(file) == before) == has_arrived
+  })
 }
 
 test "when two windows save one file at the same time, just one of them succeeds" {
@@ -258,7 +293,7 @@ test "when two windows save one file at the same time, just one of them succeeds
     link_games_to_trial()
 
     // The second has read the file by the time that it tries to save a game of its own.
-    operation = each(1..=100)
+    operation = each(1..=80)
     has_run = interrupt(first, "\r", operation, () => main_host().run_function(() => {
       with save.Held = save.Holder.new() {
         save.lock("games")
@@ -268,7 +303,7 @@ test "when two windows save one file at the same time, just one of them succeeds
       }
     }))
 
-    if operation == 100 { expect not has_run }  // So no operation was left out.
+    if operation == 80 { expect not has_run }  // So no operation was left out.
     has_saved = read_file_bytes("second has saved") is not none
     expect quit(first) == (if has_saved { 1 } else { 0 })
     contents = read_file_bytes(shared_file) else panic("there's no saved game")

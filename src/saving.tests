@@ -359,6 +359,7 @@ pub fn interrupt(
 }
 
 test "a game that arrives at any point in a save isn't saved over" {
+  set_time_limit(120s)
   scenarios.run(main.main, autostart: false, () => {
     other = start_mountain(2)
     expect quit(other) == 0
@@ -372,13 +373,13 @@ test "a game that arrives at any point in a save isn't saved over" {
       main_host().run_function(() => io.make_folders("saves"))
     }
 
-    operation = each(1..=60)
+    operation = each(1..=80)
     has_arrived = interrupt(first, ".", operation, () => main_host().run_function(() => {
       io.rename("saves", "old")
       io.rename("other", "saves")
     }))
 
-    if operation == 60 { expect not has_arrived }  // So no operation was left out.
+    if operation == 80 { expect not has_arrived }  // So no operation was left out.
     press(first, "p", "Props 2")
     expect saved_game().seed == (if has_arrived { 2 } else { 1 })
   })
@@ -392,7 +393,7 @@ test "an empty folder is taken over only if no game gets there first" {
     remove_folder()
     main_host().run_function(() => io.make_folders("saves"))
 
-    operation = each(1..=60)
+    operation = each(1..=80)
     has_run = interrupt(first, ".", operation, () => main_host().run_function(() => {
       with save.Held = save.Holder.new() {
         save.lock("saves") catch io.Error { reason: :busy, .. } { return }
@@ -401,7 +402,7 @@ test "an empty folder is taken over only if no game gets there first" {
       }
     }))
 
-    if operation == 60 { expect not has_run }  // So no operation was left out.
+    if operation == 80 { expect not has_run }  // So no operation was left out.
     is_taken = read_file_bytes("second was here") is not none
     expect saved_game().seed == (if is_taken { 2 } else { 1 })
     expect quit(first) == (if is_taken { 1 } else { 0 })
@@ -416,11 +417,11 @@ test "a window that has lost its folder never locks out the game that's there no
     second = start_mountain(2)
     expect quit(second) == 0
 
-    operation = each(1..=60)
+    operation = each(1..=80)
     has_run = interrupt(first, ".", operation, () => main_host().run_function(() => {
       with save.Held = save.Holder.new() { save.lock("saves") }
     }))
 
-    if operation == 60 { expect not has_run }  // So no operation was left out.
+    if operation == 80 { expect not has_run }  // So no operation was left out.
   })
 }

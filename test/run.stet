@@ -1,7 +1,7 @@
 // Types into the built program, PROGRAM, on a terminal of its own, and checks what it draws.
 //
-// It plays several times, to see that a real disk keeps the game, and that a real folder is told
-// from one that has replaced it, even where the disk reuses a folder's number.
+// It plays several times, to see that a real disk keeps the game, and that a real file or folder is
+// told from one that has replaced it, even where the disk reuses a folder's number.
 import exec
 import io
 import settings
@@ -9,6 +9,7 @@ import tasks
 import extra/tui
 
 const folder = ".local/share/mountain-that-heals"
+const file = ".local/share/mountain-that-heals/mountain.save"
 
 // A running copy of the program. `screen` is a terminal emulator.
 type Window { child: exec.Child, screen: tui.Pane }
@@ -80,11 +81,27 @@ fn lose_the_folder() {
   play([("", "for trip 1")])
 }
 
+fn lose_the_file() {
+  io.rename(file, "kept")
+  var first = Window.new()
+  first.press("", "for trip 1")
+  io.rename("kept", file)
+  first.press("\r", "Not saved: the save file has changed")
+  first.quit(1)
+
+  var second = Window.new()
+  second.press("", "for trip 2")
+  io.remove(file)
+  second.quit(0)
+  play([("", "for trip 2")])
+}
+
 fn main() {
   play([("", "for trip 1"), ("\r", "Pick 19"), ("p", "Props 2")])
   play([("u", "nothing to take back"), ("p", "Props 1"), ("u", "Props 2")])
   play([("", "Props 2"), ("gy", "for trip 2")])
   play([("", "for trip 2")])
+  lose_the_file()
   lose_the_folder()
   play([("b1", "can't pay"), ("\x1bny", "Mountain 2 of 5"), ("nynyny", "Ways in 3")])
   play([("", "Mountain 5 of 5"), ("n", "End the season?"), ("y", "you scored 0")])
