@@ -179,3 +179,17 @@ test "the question about giving up doesn't cut a count of 14 down to 1" {
   screen = type_keys(edit state, "g")
   expect screen.contains("@14") or not screen.contains("@1")
 }
+
+test "Enter does nothing in the help, so a second one doesn't go in" {
+  var state = App.new(Game.new(14))
+  expect type_keys(edit state, "?" + enter + enter).contains("How to play")
+  screen = type_keys(edit state, "\x1b")
+  expect screen.contains("for trip 1.") and screen.contains("Ways in 9")
+  expect state.game == Game.new(14)
+}
+
+test "Esc, ? and q each close the help" {
+  var state = App.new(Game.new(14))
+  _ = type_keys(edit state, "?" + each("\x1b", "?", "q"))
+  expect state.dialog is none
+}
