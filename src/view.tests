@@ -193,3 +193,22 @@ test "Esc, ? and q each close the help" {
   _ = type_keys(edit state, "?" + each("\x1b", "?", "q"))
   expect state.dialog is none
 }
+
+test "a key that closes a dialog leaves the game alone if it's pressed again" {
+  var state = App.new(Game.new(14)), session = ui.Session.new((80, 24))
+  session.send_keys(each("", enter))
+  _ = render(edit session, edit state)
+  state.dialog = each(Dialog.all)
+  _ = render(edit session, edit state)
+
+  events = session.active_events()
+  event = events[each(0..events.size)]
+  session.send_event(event)
+  _ = render(edit session, edit state)
+  if state.dialog is not none { return }
+
+  after_one = state.game
+  session.send_event(event)
+  _ = render(edit session, edit state)
+  expect state.game == after_one
+}
