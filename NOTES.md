@@ -38,6 +38,7 @@
 - A prop only wears while its cell has sap. A second prop renews a cell's 12 turns, and doesn't add to them.
 - Stepping outside ends the trip, even with an empty sack. A tunnel that no sap reaches stays open, and is free to walk on later trips.
 - A mountain is grown with nine ways in and three heartstones. A chip is worth 1, a nugget 3, a lump 6 and a heartstone 15.
+- Esc, `?` and `q` close the help. Enter does nothing there, or in the store.
 - The lamp lights three steps around the miner, and what it has lit stays on the map. Veins and heartstones always show.
 - A count of 100 or more is underlined, and takes the place of its cell's mark, even the miner's @. The miner's cell is always in reverse video.
 - "Way out" counts only routes that need no digging. "In reach" is the amber that's at most 20 swings from outside, plus those still in the pack, whether or not the miner could get back. Swings that the purse could buy don't count, so buying some can reopen a finished mountain.

@@ -244,7 +244,7 @@ fn show_help(edit state: App) {
   ui.dialog("help", "How to play", width: dialog_width, gap: 1, () => {
     help.show()
     key_line([("←↑↓→, wasd or hjkl", "move"), ("Esc", "back to the game")])
-    for key in [Key.escape, :enter, :char('?'), :char('q')] {
+    for key in [Key.escape, :char('?'), :char('q')] {
       if ui.is_pressed(key) { state.dialog = none }
     }
   })
