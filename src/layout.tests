@@ -28,7 +28,7 @@ data Veteran {
 
 Veteran is Bytes { is_saved = true }
 
-fn veteran_of(fresh: Game) -> App {
+pub fn veteran_of(fresh: Game) -> App {
   trip = fresh.trip.map(begun => Trip { ..begun, sack: 100 })
   veteran = Veteran { seed: 0, terrain: fresh.terrain, veins: fresh.veins, seen: fresh.seen, trip }
   App.new(bytes.try_decode<Game>(bytes.encode(veteran)) else panic("it's a legal game"))

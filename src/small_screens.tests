@@ -1,7 +1,13 @@
 // These tests read what the player is told off screens of 46 by 15 and up.
+import system { FsError }
 import extra/term_ui as ui
 import ./app { App }
 import ./game { Game }
+import ./ground
+import ./layout { veteran_of }
+import ./map
+import ./sketch
+import ./store
 import ./view
 
 const smallest = (46, 15)
@@ -14,6 +20,7 @@ const trip_keys = [
 ]
 
 const store_keys = ["1 to 4 buy", "Esc back to camp"]
+const help_keys = ["←↑↓→, wasd or hjkl move", "Esc back to the game"]
 const goods = ["1 5 swings 2", "2 1 prop 1", "3 1 clamp 3", "4 1 iron clamp 6"]
 
 // Returns the text on the screen after these keys are typed.
@@ -71,4 +78,137 @@ test "the smallest screen shows a trip's keys, and all that a miner who's caught
     "The walls close and squeeze you out like a splinter. You lose 15 in amber.",
   ])
   check_sentences(type_keys(edit session, edit state, "u"), ["There's nothing to take back."])
+}
+
+fn keys_under_map(current: Game) -> List<Text> {
+  if current.trip is not none { return trip_keys.map(key => "{key}") }
+  camp_keys.map(key => {
+    if current.is_last_mountain() { key.replace("new mountain", "end season") } else { "{key}" }
+  })
+}
+
+fn question_for(current: Game) -> [Text; 2] {
+  if current.trip is not none {
+    ["Give up this trip?", "The mountain will spit you out, and keep your sack and your pack."]
+  } else if current.is_last_mountain() {
+    [
+      "End the season?",
+      "Your purse of {current.purse()} is your score. The next season starts with nothing.",
+    ]
+  } else {
+    ["Leave for a new mountain?", "You can never come back to this one."]
+  }
+}
+
+// Checks that the screen has all that the player should be told, and no part of anything.
+fn check_screen(state: App, screen: Str) {
+  current = state.game
+  expect not screen.contains("…")
+  if state.warning is some(warning) { check_sentences(screen, [warning]) }
+
+  // A dialog may hide the lines under the map, but not just some of one.
+  is_uncovered = state.dialog is none
+  if is_uncovered or screen.contains("q quit") {
+    for key in keys_under_map(current) { check_entries(screen, [key]) }
+    if state.warning is none and not state.message.is_empty() {
+      check_sentences(screen, [state.message])
+    }
+  }
+
+  if current.is_spent() and (is_uncovered or screen.contains("legend.")) {
+    check_sentences(screen, ["No amber is in reach. 200 in 99 trips: the stuff of legend."])
+  }
+
+  match state.dialog {
+    none =>
+      expect screen.contains("@") == (current.trip is not none or state.chosen_way() is not none)
+    some(:help) => check_entries(screen, help_keys)
+    some(:store) => {
+      check_sentences(screen, ["Purse {current.purse()}", store.describe(current.pack)])
+      if not state.receipt.is_empty() { check_sentences(screen, [state.receipt]) }
+      check_sentences(screen, goods)
+      check_entries(screen, store_keys)
+    }
+    some(:give_up | :leave_mountain) => {
+      for sentence in question_for(current) { check_sentences(screen, [sentence]) }
+      check_entries(screen, ["y yes", "n no"])
+    }
+  }
+}
+
+const longest_warning: Text =
+  FsError.all.map(reason => "Not saved: {reason}").max_by(warning => warning.size) else ""
+
+// Every figure is at its widest, and the pack is full.
+fn crowded_game(is_underground: Bool) -> App {
+  if not is_underground {
+    return veteran_of(Game.on(sketch.terrain(" .H"), sketch.veins_of(" .H")))
+  }
+
+  var current = Game.new(14)
+  _ = current.act(:enter(ground.ways_in(current.terrain)[4]))
+  veteran_of(current)
+}
+
+test "from 46 by 15 up, the most crowded screens cut nothing off" {
+  var state = crowded_game(is_underground: each(false, true)), session = ui.Session.new(smallest)
+  if each(false, true) { state.warning = longest_warning }
+  _ = type_keys(edit session, edit state, each("", "?", "b4", "ng"))
+  rows = each(15, 16, 17, 18, 19, 20, 21, 22, 23, 24, 25, 33)
+  for columns in 46..=90 {
+    session.resize((columns, rows))
+    screen = type_keys(edit session, edit state, "")
+    check_screen(state, screen)
+  }
+}
+
+type Columns = Int where 46 <= it <= 130
+type Rows = Int where 15 <= it <= 45
+
+test "from 46 by 15 up, no keys lead to a screen that cuts anything off" (
+  seed: u32,
+  columns: Columns,
+  rows: Rows,
+  choices: List<u8>,
+) {
+  var state = App.new(Game.new(seed)), session = ui.Session.new((columns, rows))
+  _ = type_keys(edit session, edit state, "")
+  for choice in choices.first_items(60) {
+    events = session.active_events()
+    session.send_event(events[choice % events.size])
+    screen = type_keys(edit session, edit state, "")
+    if session.has_quit() { return }
+    check_screen(state, screen)
+  }
+}
+
+// Returns the words inside the dialog.
+fn dialog_words(screen: Str) -> Set<Text> {
+  inside = screen.lines().filter_map(line => line.cut_text("│ ").1)
+  Set.of(inside.flat_map(line => words_of(line).words().map(word => "{word}")))
+}
+
+test "from 46 by 15 up, all of the help can be read, and it says how if that takes scrolling" {
+  var state = App.new(Game.new(14)), session = ui.Session.new((80, 24))
+  whole = dialog_words(type_keys(edit session, edit state, "?"))
+  if each(false, true) { state.warning = longest_warning }
+  rows = each(15, 16, 20, 23, 24, 25, 30, 36, 50)
+  for columns in 46..=86 {
+    session = ui.Session.new((columns, rows))
+    first = type_keys(edit session, edit state, "")
+    var pages: List<Text> = [first]
+    loop {
+      next = type_keys(edit session, edit state, page_down)
+      if pages.has(next) { break }
+      pages.push(next)
+    }
+
+    expect first.contains("PgDn") == (pages.size > 1)
+    if columns >= 80 and rows >= 24 { expect pages.size == 1 }
+    for page in pages { check_screen(state, page) }
+
+    text = pages.join("\n")
+    expect dialog_words(text).has_all(whole)
+    for (sample, meaning) in map.legend() { check_entries(text, ["{sample.text} {meaning}"]) }
+  }
 }
