@@ -123,7 +123,7 @@ fn camp_prompt(current: Game, width: ui.Length = :fit) {
   }
 
   trips = current.trips_begun.with_noun("trip", "trips")
-  ui.label(
+  ui.text(
     "No amber is in reach. {current.banked} in {trips}: {verdict(current)}",
     style: heading,
     width: width,
@@ -176,8 +176,8 @@ fn describe_escape(escape: Escape) -> (Text, Size?) {
 }
 
 fn message_line(state: App) {
-  if state.warning is some(warning) { return ui.label(warning, style: alarm) }
-  ui.label(state.message)
+  if state.warning is some(warning) { return ui.text(warning, style: alarm) }
+  ui.text(state.message)
 }
 
 fn camp_keys(edit state: App) {
@@ -212,13 +212,29 @@ fn trip_keys(edit state: App) {
   if ui.is_pressed(:char('g')) { state.dialog = :give_up }
 }
 
-// `ui.key_help` would list the four arrows one by one, which doesn't fit.
 fn key_line(keys: [(Str, Str)]) {
-  runs = keys.flat_map(((key, purpose)) => {
-    [Run { text: key, style: Style { bold: true } }, Run { text: " {purpose}  ", style: muted }]
+  ui.with_size(height: :fit, (columns, _) => {
+    for row in key_rows(keys, columns) { ui.styled_text(row) }
   })
+}
 
-  ui.styled_text(runs, wraps: false)
+// Takes as many rows as it needs, and keeps each key with its purpose. `ui.key_help` would list the
+// four arrows one by one, which doesn't fit.
+fn key_rows(keys: [(Str, Str)], columns: Int) -> List<List<Run>> {
+  var rows = List<List<Run>>()
+  for (key, purpose) in keys {
+    entry: List<Run> = [
+      Run { text: key, style: Style { bold: true } },
+      Run { text: " {purpose}  ", style: muted },
+    ]
+    if rows.last() is some(row) and tui.wrap(row + entry, max(columns, 0)).size == 1 {
+      rows[rows.size - 1].extend(entry)
+    } else {
+      rows.push(entry)
+    }
+  }
+
+  rows
 }
 
 fn show_dialog(edit state: App, dialog: Dialog) {
