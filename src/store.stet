@@ -4,6 +4,7 @@ import extra/tui { Style }
 import ./app { App }
 import ./gear { Pack, Tool }
 import ./ground
+import ./page { Page, paragraph }
 
 table key_for(tool: Tool) -> Char {
   :swing => '1'
@@ -25,22 +26,49 @@ pub fn describe(pack: Pack) -> Text {
   "Pack: {held.map(tool => tool.counted(pack.count(tool))).join(", ")}"
 }
 
-pub fn show(edit state: App) {
-  ui.column(() => {
-    ui.label("Purse {state.game.purse()}", style: Style { bold: true })
-    ui.text(describe(state.game.pack))
+pub fn show(edit state: App, columns: Size, rows: Int, footer: Page) {
+  holdings: Page = [
+    paragraph("Purse {state.game.purse()}", Style { bold: true }),
+    paragraph(describe(state.game.pack)),
+  ]
+  reply: Page = [paragraph(state.receipt)]
+  room = rows - page.height(holdings + reply + footer, columns)
+  goods = best_listing(columns, room)
+
+  sections = [holdings, goods, reply, footer]
+  has_gaps = room - page.height(goods, columns) >= sections.size - 1
+  ui.column(gap: if has_gaps { 1 } else { 0 }, () => {
+    for section in sections { page.show(section) }
   })
 
-  ui.column(() => {
-    ui.label(line("Key", "Item", "Price", "Pack holds", "Use"), style: Style { dim: true })
-    for tool in Tool.all {
-      item = tool.counted(tool.per_purchase)
-      ui.text(line("{key_for(tool)}", item, "{tool.price}", "{tool.room}", use_of(tool)))
-      if ui.is_pressed(:char(key_for(tool))) { state.buy(tool) }
-    }
-  })
+  for tool in Tool.all {
+    if ui.is_pressed(:char(key_for(tool))) { state.buy(tool) }
+  }
+}
 
-  ui.label(state.receipt)
+// Where the list of goods says what each is for.
+type Uses = beside | below | left_out
+
+fn best_listing(columns: Size, rows: Int) -> Page {
+  for place in [Uses.beside, :below] {
+    goods = listing(place)
+    if page.height(goods, columns) == goods.size <= rows { return goods }
+  }
+
+  listing(:left_out)
+}
+
+fn listing(place: Uses) -> Page {
+  heading = line("Key", "Item", "Price", "Pack holds", if place is :beside { "Use" } else { "" })
+  var goods: Page = [paragraph(heading, Style { dim: true })]
+  for tool in Tool.all {
+    item = tool.counted(tool.per_purchase)
+    purpose = if place is :beside { use_of(tool) } else { "" }
+    goods.push(paragraph(line("{key_for(tool)}", item, "{tool.price}", "{tool.room}", purpose)))
+    if place is :below { goods.push(paragraph("     {use_of(tool)}")) }
+  }
+
+  goods
 }
 
 fn line(key: Str, item: Str, price: Str, room: Str, purpose: Str) -> Text {

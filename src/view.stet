@@ -7,6 +7,7 @@ import ./grid { Direction }
 import ./ground
 import ./help
 import ./map { Scene }
+import ./page { Page }
 import ./routes { Escape }
 import ./season
 import ./store
@@ -18,7 +19,23 @@ const roomy_columns = 78
 
 // A dialog hides whole rows of the map, since part of a count would read as a smaller one. The map
 // is centered only to the nearest cell, so this has one to spare on each side.
-const dialog_width: ui.Length = :fixed((grid.width + 2) * map.cell_columns)
+const dialog_columns = (grid.width + 2) * map.cell_columns
+const dialog_width: ui.Length = :fixed(dialog_columns)
+
+data Screen { columns: Size, rows: Size }
+
+fn Screen.is_small(self) -> Bool { @columns < 80 or @rows < 24 }
+
+// The room inside a dialog's border and padding.
+fn Screen.inner_columns(self) -> Size { max(min(@columns, dialog_columns) - 4, 0) }
+fn Screen.inner_rows(self) -> Int { @rows - 2 }
+
+// Whether the dialog may reach the lines under the map. They then make way for it, so that no half
+// of a sentence is left showing, and the dialog carries any warning itself.
+table takes_the_screen(dialog: Dialog, is_small: Bool) -> Bool {
+  :store or :leave_mountain | true => true
+  _                         | _    => false
+}
 
 const heading = Style { color: :numbered(214), bold: true }
 const alarm = Style { color: :red, bold: true }
@@ -33,18 +50,15 @@ table keys_for(direction: Direction) -> [Key; 3] {
 
 // This runs again after every key, so it changes the state only inside a handler.
 pub fn show(edit state: App) {
+  ui.with_size((columns, rows) => show_on(Screen { columns, rows }, edit state))
+}
+
+fn show_on(screen: Screen, edit state: App) {
   scene = Scene.new(state)
   ui.column(height: :fill, padding: (1, 0), () => {
     title_bar(state.game)
     ui.canvas((edit frame) => scene.draw(edit frame))
-    if state.game.trip is some(trip) {
-      trip_status(state.game, trip, routes.escape(state.game.terrain, scene.countdowns, trip.at))
-    } else {
-      camp_status(state.game)
-    }
-
-    message_line(state)
-    if state.game.trip is none { camp_keys(edit state) } else { trip_keys(edit state) }
+    if not is_covered(screen, state) { status_lines(edit state, scene) }
   })
 
   for direction in Direction.all {
@@ -58,7 +72,22 @@ pub fn show(edit state: App) {
   if ui.is_pressed(:char('b')) { state.open_store() }
   if ui.is_pressed(:char('?')) { state.dialog = :help }
   if ui.is_pressed(:char('q')) { ui.quit() }
-  if state.dialog is some(dialog) { show_dialog(edit state, dialog) }
+  if state.dialog is some(dialog) { show_dialog(screen, edit state, dialog) }
+}
+
+fn is_covered(screen: Screen, state: App) -> Bool {
+  state.dialog is some(dialog) and takes_the_screen(dialog, screen.is_small())
+}
+
+fn status_lines(edit state: App, scene: Scene) {
+  if state.game.trip is some(trip) {
+    trip_status(state.game, trip, routes.escape(state.game.terrain, scene.countdowns, trip.at))
+  } else {
+    camp_status(state.game)
+  }
+
+  message_line(state)
+  if state.game.trip is none { camp_keys(edit state) } else { trip_keys(edit state) }
 }
 
 fn title_bar(current: Game) {
@@ -213,21 +242,19 @@ fn trip_keys(edit state: App) {
 }
 
 fn key_line(keys: [(Str, Str)]) {
-  ui.with_size(height: :fit, (columns, _) => {
-    for row in key_rows(keys, columns) { ui.styled_text(row) }
-  })
+  ui.with_size(height: :fit, (columns, _) => page.show(key_rows(keys, columns)))
 }
 
 // Takes as many rows as it needs, and keeps each key with its purpose. `ui.key_help` would list the
 // four arrows one by one, which doesn't fit.
-fn key_rows(keys: [(Str, Str)], columns: Int) -> List<List<Run>> {
-  var rows = List<List<Run>>()
+fn key_rows(keys: [(Str, Str)], columns: Size) -> Page {
+  var rows: Page = []
   for (key, purpose) in keys {
-    entry: List<Run> = [
+    entry: page.Paragraph = [
       Run { text: key, style: Style { bold: true } },
       Run { text: " {purpose}  ", style: muted },
     ]
-    if rows.last() is some(row) and tui.wrap(row + entry, max(columns, 0)).size == 1 {
+    if rows.last() is some(row) and page.height([row + entry], columns) == 1 {
       rows[rows.size - 1].extend(entry)
     } else {
       rows.push(entry)
@@ -237,18 +264,30 @@ fn key_rows(keys: [(Str, Str)], columns: Int) -> List<List<Run>> {
   rows
 }
 
-fn show_dialog(edit state: App, dialog: Dialog) {
+// A dialog ends with its keys, under any warning that would otherwise be out of sight.
+fn footer(screen: Screen, state: App, keys: [(Str, Str)]) -> Page {
+  var rows = key_rows(keys, screen.inner_columns())
+  if is_covered(screen, state) and state.warning is some(warning) {
+    rows.insert(0, page.paragraph(warning, alarm))
+  }
+
+  rows
+}
+
+fn show_dialog(screen: Screen, edit state: App, dialog: Dialog) {
   match dialog {
     :help => show_help(edit state)
-    :store => show_store(edit state)
+    :store => show_store(screen, edit state)
     :leave_mountain if state.game.is_last_mountain() => ask(
+      screen,
       edit state,
       "End the season?",
       "Your purse of {state.game.purse()} is your score. The next season starts with nothing.",
     )
     :leave_mountain =>
-      ask(edit state, "Leave for a new mountain?", "You can never come back to this one.")
+      ask(screen, edit state, "Leave for a new mountain?", "You can never come back to this one.")
     :give_up => ask(
+      screen,
       edit state,
       "Give up this trip?",
       "The mountain will spit you out, and keep your sack and your pack.",
@@ -266,18 +305,18 @@ fn show_help(edit state: App) {
   })
 }
 
-fn show_store(edit state: App) {
-  ui.dialog("store", "The store", width: dialog_width, gap: 1, () => {
-    store.show(edit state)
-    key_line([("1 to 4", "buy"), ("Esc", "back to camp")])
+fn show_store(screen: Screen, edit state: App) {
+  ui.dialog("store", "The store", width: dialog_width, () => {
+    keys = footer(screen, state, [("1 to 4", "buy"), ("Esc", "back to camp")])
+    store.show(edit state, screen.inner_columns(), screen.inner_rows(), keys)
     if ui.is_pressed(:escape) { state.dialog = none }
   })
 }
 
-fn ask(edit state: App, question: Str, consequence: Str) {
+fn ask(screen: Screen, edit state: App, question: Str, consequence: Str) {
   ui.dialog("question", question, width: dialog_width, gap: 1, () => {
     ui.text(consequence)
-    key_line([("y", "yes"), ("n", "no")])
+    page.show(footer(screen, state, [("y", "yes"), ("n", "no")]))
     if ui.is_pressed(:char('y')) { state.confirm() }
     if ui.is_pressed(:char('n')) or ui.is_pressed(:escape) { state.dialog = none }
   })
