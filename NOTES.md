@@ -20,6 +20,7 @@
 14. Taking back a turn never leaves me with more amber or gear than I had before that turn.
 15. A window never saves over anything but what it last read or wrote itself.
 16. If quitting exits with 0, the save file holds the game that I was playing.
+17. From 46 by 15 up, no message and no key is cut off.
 
 ## Other rules
 - "The current supply" is the veins that are working now. A count allows for the walls that will close first and pass sap on, so it's the very turn on which the cell will close if the miner only waits.
@@ -39,6 +40,8 @@
 - Stepping outside ends the trip, even with an empty sack. A tunnel that no sap reaches stays open, and is free to walk on later trips.
 - A mountain is grown with nine ways in and three heartstones. A chip is worth 1, a nugget 3, a lump 6 and a heartstone 15.
 - Esc, `?` and `q` close the help. Enter does nothing there, or in the store.
+- The help hides the lines under the map, and so do the store and the question about leaving on a screen that's smaller than 80 by 24. The dialog then shows any "Not saved" warning itself.
+- On a narrow screen, the store says what each item is for on a row of its own, and leaves that out if there aren't enough rows.
 - The lamp lights three steps around the miner, and what it has lit stays on the map. Veins and heartstones always show.
 - A count of 100 or more is underlined, and takes the place of its cell's mark, even the miner's @. The miner's cell is always in reverse video.
 - "Way out" counts only routes that need no digging. "In reach" is the amber that's at most 20 swings from outside, plus those still in the pack, whether or not the miner could get back. Swings that the purse could buy don't count, so buying some can reopen a finished mountain.

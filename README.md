@@ -6,7 +6,7 @@ Dig for amber inside a living mountain. Your tunnels knit shut behind you, and l
     tmp/main                          # carries on with your mountain, or grows one
     tmp/main --save trial --seed 12   # a separate game in the folder trial, grown from seed 12
 
-It fits a UTF-8 terminal of 80 by 24, and on a smaller one the map follows you and Page Down scrolls the help. The figures need 46 columns. The game is saved after every turn and every purchase, so you can quit at any time. It's kept in the folder mountain-that-heals, under `$XDG_DATA_HOME`, or else `$LOCALAPPDATA`, or else `~/.local/share`.
+It fits a UTF-8 terminal of 80 by 24, and the smallest that it needs is 46 by 15. From there up, every figure, message and key shows whole. On a small screen the map follows you, and the arrows, Page Up and Page Down scroll the help. The game is saved after every turn and every purchase, so you can quit at any time. It's kept in the folder mountain-that-heals, under `$XDG_DATA_HOME`, or else `$LOCALAPPDATA`, or else `~/.local/share`.
 
 Every key checks the save file, even `q`. If it's missing from its folder, your game is saved again. If it holds anything but what this window last read or wrote, it's left alone, and you play on under "Not saved: the save file has changed". Quitting then exits with 1, and your unsaved turns are lost. To keep them instead, move that file away first. There's one limit: a save takes a last look at the file just before it replaces it, so a file that you or another program swap in at that very instant is saved over. Two windows of the game take turns, so they don't do that to each other.
 
@@ -48,7 +48,7 @@ Each trip starts with the free kit plus your pack, and the free kit is used firs
 An iron clamp, which shows as Ø, holds through the night after its trip, however that trip ends, and even if its own cell turns to scar. So the tunnels that it keeps dry are still open in the morning, and their way in is saved. It slips when your next trip ends, before that night.
 
 ## What's proved
-The proofs cover what each action does, but not the keys and the screen. It's only tested that a key plays the right action, just once, and that the screen shows the right counts, figures and reasons.
+The proofs cover what each action does, but not the keys and the screen. It's only tested that a key plays the right action, just once, that the screen shows the right counts, figures and reasons, and that it cuts none of them off.
 
 - **Healing.** A cell heals if, and only if, it's open and has a solid wall that's connected to a working vein, through at most four steps of living ground. The nearer the vein, the faster the cell heals. A propped cell stays open for as long as its prop lasts.
 - **Veins.** A vein has no gaps, and works if no clamp is between it and the heart. A clamp dries the vein in its cell and the branches beyond it, and no others.
@@ -81,5 +81,5 @@ A saved game is checked at run time as it's read, and one that can't be read is 
 | season, gear | The ways in that each mountain keeps, and the store's prices and the pack |
 | rules, delay | The terms of the claims about a turn, taking one back or a purchase, and the proof that acting never hastens a closing |
 | generate | A mountain from a seed |
-| app, view, map, store, help | The interface |
+| app, view, map, store, help, page | The interface |
 | main, save | The terminal and the save folder |

@@ -1,8 +1,8 @@
 // The page that explains how to play.
-import extra/term_ui as ui
 import extra/tui { Run, Style }
 import ./ground
 import ./map
+import ./page { Page }
 
 // With the legend, these fill a screen of 80 by 24.
 const rules = [
@@ -27,24 +27,27 @@ const rules = [
     "The season",
     "It has five mountains (n), with fewer and fewer ways in. Your purse and pack come along, and the purse at the end is your score.",
   ),
+  ("Stopping", "If you're walled in, give up the trip (g). Quit (q) to play later."),
 ]
 
-const legend_columns = 3
+const max_legend_columns = 3
+const legend_gap = 2
 
-pub fn show() {
-  ui.column(() => {
-    for (topic, rule) in rules {
-      ui.styled_text([Run { text: "{topic}. ", style: Style { bold: true } }, Run { text: rule }])
-    }
+pub fn contents(columns: Size) -> Page {
+  topics: Page = rules.map(((topic, rule)) => {
+    [Run { text: "{topic}. ", style: Style { bold: true } }, Run { text: rule }]
   })
 
-  ui.column(() => {
-    for entries in map.legend().chunks(legend_columns) {
-      ui.row(() => {
-        for (sample, meaning) in entries {
-          ui.styled_text([sample, Run { text: " {meaning}" }], wraps: false, width: :fill)
-        }
-      })
-    }
+  topics + legend(columns)
+}
+
+// Puts as many entries on each row as can be whole and apart.
+fn legend(columns: Size) -> Page {
+  entries = map.legend()
+  widest = entries.map(((_, meaning)) => map.cell_columns + 1 + meaning.char_count()).max() else 0
+  per_row = (columns / (widest + legend_gap)).clamp(1, max_legend_columns)
+  width = columns / per_row - map.cell_columns
+  entries.chunks(per_row).map(row => {
+    row.flat_map(((sample, meaning)) => [sample, Run { text: " {meaning}".pad_end(width) }])
   })
 }

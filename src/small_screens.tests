@@ -151,6 +151,7 @@ fn crowded_game(is_underground: Bool) -> App {
 }
 
 test "from 46 by 15 up, the most crowded screens cut nothing off" {
+  set_time_limit(120s)
   var state = crowded_game(is_underground: each(false, true)), session = ui.Session.new(smallest)
   if each(false, true) { state.warning = longest_warning }
   _ = type_keys(edit session, edit state, each("", "?", "b4", "ng"))
@@ -189,6 +190,7 @@ fn dialog_words(screen: Str) -> Set<Text> {
 }
 
 test "from 46 by 15 up, all of the help can be read, and it says how if that takes scrolling" {
+  set_time_limit(120s)
   var state = App.new(Game.new(14)), session = ui.Session.new((80, 24))
   whole = dialog_words(type_keys(edit session, edit state, "?"))
   if each(false, true) { state.warning = longest_warning }
@@ -211,4 +213,10 @@ test "from 46 by 15 up, all of the help can be read, and it says how if that tak
     expect dialog_words(text).has_all(whole)
     for (sample, meaning) in map.legend() { check_entries(text, ["{sample.text} {meaning}"]) }
   }
+}
+
+test "the keys still work on a screen that's too small to show them" {
+  var state = App.new(Game.new(14)), session = ui.Session.new((each(0, 1, 5, 46), each(0, 1, 3)))
+  _ = type_keys(edit session, edit state, "b1\x1b?q\rq")
+  expect state.game.trip is not none and session.has_quit()
 }

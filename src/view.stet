@@ -33,6 +33,7 @@ fn Screen.inner_rows(self) -> Int { @rows - 2 }
 // Whether the dialog may reach the lines under the map. They then make way for it, so that no half
 // of a sentence is left showing, and the dialog carries any warning itself.
 table takes_the_screen(dialog: Dialog, is_small: Bool) -> Bool {
+  :help                     | _    => true
   :store or :leave_mountain | true => true
   _                         | _    => false
 }
@@ -276,7 +277,7 @@ fn footer(screen: Screen, state: App, keys: [(Str, Str)]) -> Page {
 
 fn show_dialog(screen: Screen, edit state: App, dialog: Dialog) {
   match dialog {
-    :help => show_help(edit state)
+    :help => show_help(screen, edit state)
     :store => show_store(screen, edit state)
     :leave_mountain if state.game.is_last_mountain() => ask(
       screen,
@@ -295,10 +296,27 @@ fn show_dialog(screen: Screen, edit state: App, dialog: Dialog) {
   }
 }
 
-fn show_help(edit state: App) {
-  ui.dialog("help", "How to play", width: dialog_width, gap: 1, () => {
-    help.show()
-    key_line([("←↑↓→, wasd or hjkl", "move"), ("Esc", "back to the game")])
+fn show_help(screen: Screen, edit state: App) {
+  columns = screen.inner_columns()
+  move = ("←↑↓→, wasd or hjkl", "move")
+  close = ("Esc", "back to the game")
+  (contents, keys) = (help.contents(columns), footer(screen, state, [move, close]))
+  spare_rows = screen.inner_rows() - page.height(contents + keys, columns)
+  height: ui.Length = if spare_rows < 0 { :fill } else { :fit }
+  gap = if spare_rows > 0 { 1 } else { 0 }
+
+  ui.dialog("help", "How to play", width: dialog_width, height: height, gap: gap, () => {
+    if spare_rows < 0 {
+      ui.scroll(
+        "contents",
+        () => ui.with_size(height: :fit, (width, _) => page.show(help.contents(width))),
+      )
+      page.show(footer(screen, state, [move, ("↑↓ PgUp PgDn", "scroll"), close]))
+    } else {
+      page.show(contents)
+      page.show(keys)
+    }
+
     for key in [Key.escape, :char('?'), :char('q')] {
       if ui.is_pressed(key) { state.dialog = none }
     }
