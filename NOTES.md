@@ -1,7 +1,7 @@
 # Notes
 
 ## Open questions about the spec
-- Should `u` take back a turn in which a cell closed? Taking it back whole would remove a scar, against rule 4, which the ticket for `u` doesn't name. So rule 4 wins: `u` refuses that turn, and says why. This includes a slip on the very turn that the way out closes. To allow it, rule 4 would need an exception for a scar that's one turn old.
+None.
 
 ## What must always hold
 1. Only ground that's connected to a working vein heals, and digging a vein out never stops it feeding its walls.
@@ -25,8 +25,9 @@
 ## Other rules
 - "The current supply" is the veins that are working now. A count allows for the walls that will close first and pass sap on, so it's the very turn on which the cell will close if the miner only waits.
 - If the miner's cell closes, the trip ends and its sack is lost, but the game goes on.
+- Going in can't be taken back.
 - A turn that ends the trip can't be taken back, even one that gets the miner caught, since the miner is then at camp.
-- A turn in which any cell closed can't be taken back, however far off that cell is, and nor can the turn before it.
+- A turn in which any cell closed can't be taken back, however far off that cell is, and nor can the turn before it. That includes a slip on the very turn that the way out closes.
 - A tool that's taken back returns to where it came from, the free kit or the pack.
 - An iron clamp leaves the pack when it's set, so it holds even if the miner is caught on that very turn. It slips when the next trip ends, however short that trip is.
 - No clamp can be set on a dry vein, so an iron clamp can't be renewed where it stands, or beyond. A second one can be set nearer the heart, and each has its own night.
@@ -50,7 +51,8 @@
 - If a purchase wouldn't all fit, that's the reason given, even if the purse is short too. Nothing can be sold back.
 - A save from before there were seasons opens as mountain 1, with an empty pack, and its amber at camp as both purse and haul.
 - If a save fails, play goes on under a warning and each key tries again. If it still fails on quitting, the program says so and exits with 1.
-- A save that's damaged is reported and left alone, and the program exits with 1.
+- `q` never asks first, even while "Not saved" shows.
+- A save that's damaged when the game starts is reported and left alone, and the program exits with 1.
 - Only one copy of the game at a time can use a save folder.
 - If the save folder is removed or replaced during play, the game takes over the new one only if that has no saved game, not even a damaged one, and no other copy is using it. It then has the folder to itself. Otherwise it writes nothing, and the save fails with "another game has the folder". Any key finds this out, even `q`.
 - While there's no save folder at all, every save fails, even on quitting with no new turn to save. The folder isn't made again, and one that was renamed isn't followed.
