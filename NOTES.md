@@ -50,7 +50,7 @@ None.
 - The record is the best haul from a mountain that has been left, in any season. A season that scores 0 still counts as a best season, and gear that's left in the pack scores nothing.
 - If a purchase wouldn't all fit, that's the reason given, even if the purse is short too. Nothing can be sold back.
 - A save from before there were seasons opens as mountain 1, with an empty pack, and its amber at camp as both purse and haul.
-- If a save fails, play goes on under a warning and each key tries again. If it still fails on quitting, the program says so and exits with 1.
+- If a save fails, play goes on under a warning, which takes the place of the message, and each key tries again. If it still fails on quitting, the program says so and exits with 1.
 - `q` never asks first, even while "Not saved" shows.
 - A save that's damaged when the game starts is reported and left alone, and the program exits with 1.
 - Only one copy of the game at a time can use a save folder.

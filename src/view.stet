@@ -22,6 +22,10 @@ const roomy_columns = 78
 const dialog_columns = (grid.width + 2) * map.cell_columns
 const dialog_width: ui.Length = :fixed(dialog_columns)
 
+const heading = Style { color: :numbered(214), bold: true }
+const alarm = Style { color: :red, bold: true }
+const muted = Style { dim: true }
+
 data Screen { columns: Size, rows: Size }
 
 fn Screen.is_small(self) -> Bool { @columns < 80 or @rows < 24 }
@@ -37,10 +41,6 @@ table takes_the_screen(dialog: Dialog, is_small: Bool) -> Bool {
   :store or :leave_mountain | true => true
   _                         | _    => false
 }
-
-const heading = Style { color: :numbered(214), bold: true }
-const alarm = Style { color: :red, bold: true }
-const muted = Style { dim: true }
 
 table keys_for(direction: Direction) -> [Key; 3] {
   :up    => [:up, :char('w'), :char('k')]
