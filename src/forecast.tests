@@ -1,5 +1,5 @@
 import ./ground
-import ./sketch
+import ./helpers/sketch
 
 // Returns the countdown of each o in the picture, row by row.
 fn countdowns_in(picture: Str) -> List<Size?> {

@@ -1,8 +1,6 @@
 import random
 import ./forecast
-import ./sketch
-
-fn game_on(picture: Str) -> Game { Game.on(sketch.terrain(picture), sketch.veins_of(picture)) }
+import ./helpers/sketch { game_on }
 
 table action_for(key: Char) -> Action {
   '^'  => :step(:up)
@@ -191,7 +189,7 @@ test "the next mountain is fresh, and the best haul is remembered" {
 
 test "a poorer haul doesn't replace the record, and the next mountain has the next seed" {
   picture = " .*.H"
-  var game = Game { ..Game.on(sketch.terrain(picture), sketch.veins_of(picture), 41), record: 4 }
+  var game = Game { ..game_on(picture, 41), record: 4 }
   expect game.play("><<") is :came_home(3)
   next = game.next_mountain()
   expect next.record == 4 and next.seed == 42 and next.terrain == Game.new(42, 2).terrain

@@ -1,4 +1,4 @@
-import ./sketch
+import ./helpers/sketch
 
 // Returns the picture after this many turns, with X for each new scar.
 fn healed_for(turns: Int, picture: Str) -> Text {

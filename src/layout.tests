@@ -6,7 +6,7 @@ import ./game { Game, Trip }
 import ./gear { Pack }
 import ./ground { Terrain }
 import ./lamp { Seen }
-import ./sketch
+import ./helpers/sketch { game_on }
 import ./veins { Veins }
 import ./view
 
@@ -63,7 +63,7 @@ test "every figure shows whole, on a screen of 46 columns or more" {
 }
 
 test "the verdict fits beside the figures at camp" {
-  var state = veteran_of(Game.on(sketch.terrain(" .H"), sketch.veins_of(" .H")))
+  var state = veteran_of(game_on(" .H"))
   check(edit state, 80, "", ["200 in 99 trips: the stuff of legend.", "Best season 1000"])
   check(edit state, 80, "", ["2 clamps, 1 iron clamp", "Record 210", "q quit"])
 }

@@ -3,7 +3,7 @@ import sockets { FakeSignals }
 import system { FakeDisk, FakeEnv, FakeLog, FakeStdin, FakeStdout }
 import unix { FakeTerminal }
 import ./ground
-import ./sketch
+import ./helpers/sketch { game_on }
 
 with Env = FakeEnv { vars: Map(), arguments: ["--save", "saves", "--seed", "1"] },
   Fs, Disk, FileInfo, FileControl = FakeDisk.new(),
@@ -109,7 +109,7 @@ test "a full disk shows a warning, and isn't a success" {
 // very game that was saved before, which mustn't pass for the one on the disk.
 test "after a save has failed, the next one always writes" {
   save.lock("saves")
-  var inner = Game.on(sketch.terrain(" ..#H"), sketch.veins_of(" ..#H"))
+  var inner = game_on(" ..#H")
   _ = inner.act(:enter(1))
   _ = inner.act(:step(:right))
   var state = App.new(inner)

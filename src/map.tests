@@ -4,10 +4,10 @@ import ./game { Game }
 import ./gear
 import ./generate
 import ./healing
-import ./sketch
+import ./helpers/sketch { game_on }
 
 test "a count is drawn whole, whatever else is in its cell" {
-  var current = Game.on(sketch.terrain(" =====H"), sketch.veins_of(" =====H"))
+  var current = game_on(" =====H")
   for action in [game.Action.enter(1), :step(:right), :pinch, :step(:right), :step(:right)] {
     _ = current.act(action)
   }
@@ -140,7 +140,7 @@ fn read_numbers(runs: [Run]) -> List<Text> {
 
 test "any two counts side by side read as themselves, whatever colors the terminal has" {
   picture = "=====H"
-  var scene = Scene.new(App.new(Game.on(sketch.terrain(picture), sketch.veins_of(picture))))
+  var scene = Scene.new(App.new(game_on(picture)))
   first = each(0, 1, 6, 7)  // Both squares of the floor, with a vein and without.
   counts = [each(1, 9, 10, 99, 100, 999), each(1, 9, 10, 99, 100, 999)]
   for at, turns in counts { scene.countdowns[first + at] = turns }
@@ -187,7 +187,7 @@ test "no cell is drawn in the color of its background, whatever colors the termi
 
 test "the ground beside a vein keeps its tint when the vein is dug out, and loses it at a clamp" {
   picture = " ===H\n##.##"
-  var current = Game.on(sketch.terrain(picture), sketch.veins_of(picture))
+  var current = game_on(picture)
   for action in [game.Action.enter(1), :step(:right), :step(:right), :step(:left)] {
     _ = current.act(action)
   }

@@ -10,7 +10,7 @@ import ./grid { Direction }
 import ./ground
 import ./map { Scene }
 import ./routes
-import ./sketch
+import ./helpers/sketch { game_on }
 
 // Returns a game part way through a trip. Random steps would soon walk out, so these never do.
 fn wander(take current: Game, turns: Int) -> Game {
@@ -31,7 +31,7 @@ fn wander(take current: Game, turns: Int) -> Game {
 fn start(seed: u32) -> Game {
   if seed % 2 == 0 { return Game.new(seed) }
   picture = " *******\n\nH"
-  var current = Game.on(sketch.terrain(picture), sketch.veins_of(picture), seed - 1)
+  var current = game_on(picture, seed - 1)
   _ = current.act(:enter(1))
   for _ in 0..6 { _ = current.act(:step(:right)) }
   for _ in 0..7 { _ = current.act(:step(:left)) }
@@ -105,7 +105,7 @@ test "the miner can wait for just as many turns as the way out has to spare" (
 
 // Random trips hardly ever find one of these.
 test "there's no hurry to leave a dry tunnel" {
-  var current = Game.on(sketch.terrain(" ..#H"), sketch.veins_of(" ..#H"))
+  var current = game_on(" ..#H")
   _ = current.act(:enter(1))
   _ = current.act(:step(:right))
   check_way_out(current)

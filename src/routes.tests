@@ -1,5 +1,5 @@
 import ./forecast
-import ./sketch
+import ./helpers/sketch
 
 fn swings_to_amber(picture: Str) -> Size? {
   swings_to_reach(sketch.terrain(picture))[sketch.spots_of(picture, '*')[0]]

@@ -1,4 +1,4 @@
-import ./sketch
+import ./helpers/sketch
 
 // Returns the picture with each cell replaced by its distance, or by - if it's dry.
 fn distances_in(picture: Str) -> Text { distances_on(picture, sketch.veins_of(picture)) }

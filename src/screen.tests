@@ -7,7 +7,7 @@ import ./forecast
 import ./game { Action, Game }
 import ./grid { Spot }
 import ./ground { Ground }
-import ./sketch
+import ./helpers/sketch { game_on }
 import ./view
 
 // The map starts under the title, and one column in.
@@ -108,7 +108,7 @@ test "a dialog hides all of a count or none of it, on a screen of any width" {
   // Two rows in every three are tunnel, from one side of the map to the other.
   (vein, tunnel) = ("=".repeat(grid.width), "{"o".repeat(13)}={"o".repeat(12)}")
   picture = "H{vein[1..]}" + "\n{tunnel}\n{tunnel}\n{vein}".repeat(6)
-  var state = App.new(Game.on(sketch.terrain(picture), sketch.veins_of(picture)))
+  var state = App.new(game_on(picture))
   size = (each(20..130), 24)
   uncovered = rows_of(edit state, size)
 

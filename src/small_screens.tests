@@ -6,7 +6,7 @@ import ./game { Game }
 import ./ground
 import ./layout { veteran_of }
 import ./map
-import ./sketch
+import ./helpers/sketch { game_on }
 import ./store
 import ./view
 
@@ -141,9 +141,7 @@ const longest_warning: Text =
 
 // Every figure is at its widest, and the pack is full.
 fn crowded_game(is_underground: Bool) -> App {
-  if not is_underground {
-    return veteran_of(Game.on(sketch.terrain(" .H"), sketch.veins_of(" .H")))
-  }
+  if not is_underground { return veteran_of(game_on(" .H")) }
 
   var current = Game.new(14)
   _ = current.act(:enter(ground.ways_in(current.terrain)[4]))

@@ -1,4 +1,4 @@
-import ./sketch
+import ./helpers/sketch
 
 fn working_spots(veins: Veins) -> List<Spot> {
   is_working = veins.working()

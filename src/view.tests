@@ -1,13 +1,11 @@
 // A Session runs the view with no terminal.
 import extra/tui { Frame }
 import ./game { Game }
-import ./sketch
+import ./helpers/sketch { game_on }
 
 const enter = "\r"
 
-fn app_on(picture: Str) -> App {
-  App.new(Game.on(sketch.terrain(picture), sketch.veins_of(picture)))
-}
+fn app_on(picture: Str) -> App { App.new(game_on(picture)) }
 
 fn render(edit session: ui.Session, edit state: App) -> Frame {
   session.render((edit provider) => with ui.View = edit provider { show(edit state) })

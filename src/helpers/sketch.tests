@@ -1,7 +1,8 @@
 // Lets a test draw the ground that it needs, in the top left corner of a grid of stone.
-import ./grid { Spot }
-import ./ground { Ground, Terrain }
-import ./veins { Veins }
+import ../game { Game }
+import ../grid { Spot }
+import ../ground { Ground, Terrain }
+import ../veins { Veins }
 
 table ground_for(mark: u8) -> Ground {
   ' '        => :sky
@@ -34,6 +35,10 @@ pub fn veins_of(picture: Str) -> Veins {
   for _ in 0..loose.size { loose.retain(spot => not drawn.grow(spot)) }
   expect loose.is_empty()
   drawn
+}
+
+pub fn game_on(picture: Str, seed: u32 = 0) -> Game {
+  Game.on(terrain(picture), veins_of(picture), seed)
 }
 
 // Returns the picture with an X wherever the terrain has a scar.
