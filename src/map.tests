@@ -4,6 +4,7 @@ import ./game { Game }
 import ./gear
 import ./generate
 import ./healing
+import ./helpers/screen { glyph_rows, text_of }
 import ./helpers/sketch { game_on }
 
 test "a count is drawn whole, whatever else is in its cell" {
@@ -65,12 +66,9 @@ test "no count is longer than the open cells of the veins allow" (seed: u32, per
 fn cells_drawn(scene: Scene, columns: Int, rows: Int) -> List<List<Text>> {
   var frame = Frame.new((columns, rows))
   scene.draw(edit frame)
-  text = frame.text()
-  lines = text.split('\n').list()
-  List.filled_by(rows, row => {
-    glyphs = (lines.get(row) else "").pad_end(columns).char_list()
-    glyphs.chunks(3).map(cell => cell.map(glyph => "{glyph}").join(""))
-  })
+  glyphs = glyph_rows(frame.text(), columns)
+  expect glyphs.size == rows
+  glyphs.map(row => row.chunks(3).map(cell => text_of(cell)))
 }
 
 test "a small screen shows the miner, and never a part of a cell" {

@@ -8,9 +8,10 @@ import ./game { Action, Game }
 import ./gear { Tool }
 import ./grid { Direction }
 import ./ground
+import ./helpers/screen { cells_at, count_in }
+import ./helpers/sketch { game_on }
 import ./map { Scene }
 import ./routes
-import ./helpers/sketch { game_on }
 
 // Returns a game part way through a trip. Random steps would soon walk out, so these never do.
 fn wander(take current: Game, turns: Int) -> Game {
@@ -115,14 +116,15 @@ test "there's no hurry to leave a dry tunnel" {
 fn counts_on_screen(current: Game) -> Map<grid.Spot, Int?> {
   var frame = Frame.new((3 * grid.width, grid.height))
   Scene.new(App.new(current)).draw(edit frame)
-  text = frame.text()
-  rows = text.lines().map(line => line.pad_end(3 * grid.width).char_list())
-  Map.of(grid.spots_where(spot => current.terrain[spot] is :open(_)), spot => {
-    glyphs = rows[grid.row_of(spot)][3 * grid.column_of(spot)..][..3]
-    digits = glyphs.filter(glyph => glyph.is_digit()).map(glyph => "{glyph}").join("")
-    expect glyphs.has('∞') == digits.is_empty()
-    (spot, digits.to_int())
-  })
+  open = grid.spots_where(spot => current.terrain[spot] is :open(_))
+  var counts = Map<grid.Spot, Int?>()
+  for nth, cell in cells_at(frame.text(), open, corner: (0, 0)) {
+    count = count_in(cell)
+    expect count == "∞" or count.to_int() is not none
+    counts[open[nth]] = count.to_int()
+  }
+
+  counts
 }
 
 test "each count on the screen falls by one a turn, and its cell closes after 1" (

@@ -6,10 +6,10 @@ import server/scenarios {
   HostProcess, main_host, read_file_bytes, remove_file, start_command, write_file,
 }
 import ./game { Game }
+import ./helpers/mountain_14 { first_trip }
 import ./main
 import ./save
 import ./saving { interrupt, press, quit, screen, start_mountain }
-import ./season_trips { first_trip }
 
 with scenarios
 

@@ -1,31 +1,13 @@
 // These tests type random keys into the real view, and read each cell back off a screen of 80
 // by 24.
 import random
-import extra/term_ui as ui
 import ./app { App }
 import ./forecast
 import ./game { Action, Game }
 import ./grid { Spot }
 import ./ground { Ground }
+import ./helpers/screen { cells_at, count_in, glyph_rows, morning_screen, type_keys }
 import ./helpers/sketch { game_on }
-import ./view
-
-// The map starts under the title, and one column in.
-const map_top = 1
-const map_left = 1
-
-// Returns the three glyphs of each spot, after these keys are typed.
-fn cells_after(edit state: App, keys: Str) -> List<Text> {
-  var session = ui.Session.new((80, 24))
-  session.send_keys(keys)
-  frame = session.render((edit provider) => with ui.View = edit provider { view.show(edit state) })
-  text = frame.text()
-  rows = text.lines().map(line => line.pad_end(80).char_list())
-  List.filled_by(grid.spot_count, spot => {
-    glyphs = rows[map_top + grid.row_of(spot)][map_left + 3 * grid.column_of(spot)..][..3]
-    glyphs.map(glyph => "{glyph}").join("")
-  })
-}
 
 // Returns some keys, and what README.md says that they do. Most steps lead into the mountain.
 fn random_move(state: App, edit rng: random.Rng) -> (Text, Action) {
@@ -52,9 +34,8 @@ fn check_cell(current: Game, spot: Spot, glyphs: Str, count: Size?, is_lit: Bool
   expect (glyphs == " • ") == (is_lit and cell is :amber(:chip))
   expect (glyphs == " · ") == (not is_lit and not has_vein and hides_in_the_dark(cell))
 
-  digits = glyphs.char_list().filter(glyph => glyph.is_digit()).map(glyph => "{glyph}").join("")
-  expect digits.to_int() == count
-  expect glyphs.contains("∞") == (cell is :open(_) and count is none)
+  no_count = if cell is :open(_) { "∞" } else { "" }
+  expect count_in(glyphs) == if count is some(turns) { "{turns}" } else { no_count }
 }
 
 fn hides_in_the_dark(cell: Ground) -> Bool {
@@ -70,12 +51,9 @@ test "each key plays its action, and the map shows every scar, every count and w
     if expected.trip is none and state.chosen_way() is none { return }
     (keys, action) = random_move(state, edit rng)
     _ = expected.act(action) catch _ { game.Outcome.carried_on }
-    var cells = cells_after(edit state, keys)
+    var screen = type_keys(edit state, keys)
     expect state.game == expected
-    if state.replay is not none {
-      while state.replay is not none { state.advance_replay() }
-      cells = cells_after(edit state, "")
-    }
+    if state.replay is not none { screen = morning_screen(edit state) }
 
     if expected.trip?.at is some(lamp) {
       for spot in grid.spots_where(spot => grid.steps_between(spot, lamp) <= 3) {
@@ -84,18 +62,10 @@ test "each key plays its action, and the map shows every scar, every count and w
     }
 
     counts = forecast.countdowns(expected.terrain, expected.veins)
-    for spot, glyphs in cells {
+    for spot, glyphs in cells_at(screen, grid.spots_where(_ => true)) {
       check_cell(expected, spot, glyphs, counts[spot], is_lit[spot])
     }
   }
-}
-
-// Returns the glyphs of each row of the screen.
-fn rows_of(edit state: App, size: (Int, Int)) -> List<List<Char>> {
-  var session = ui.Session.new(size)
-  frame = session.render((edit provider) => with ui.View = edit provider { view.show(edit state) })
-  text = frame.text()
-  text.lines().map(line => line.pad_end(size.0).char_list())
 }
 
 // Returns the column and the row of a dialog's corner.
@@ -110,10 +80,10 @@ test "a dialog hides all of a count or none of it, on a screen of any width" {
   picture = "H{vein[1..]}" + "\n{tunnel}\n{tunnel}\n{vein}".repeat(6)
   var state = App.new(game_on(picture))
   size = (each(20..130), 24)
-  uncovered = rows_of(edit state, size)
+  uncovered = glyph_rows(type_keys(edit state, "", size), size.0)
 
   state.dialog = each(app.Dialog.all)
-  covered = rows_of(edit state, size)
+  covered = glyph_rows(type_keys(edit state, "", size), size.0)
   (left, top) = find_corner(covered, '╭')
   (right, bottom) = find_corner(covered, '╯')
   for glyphs in uncovered[top..bottom + 1] {

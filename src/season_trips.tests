@@ -1,35 +1,14 @@
 // These tests play a season that starts on mountain 14, and read its figures off the screen.
-import extra/term_ui as ui
 import ./app { App }
 import ./game { Game }
 import ./gear
-import ./grid { Spot }
+import ./grid
+import ./helpers/mountain_14 { after_shopping, bought, dig, first_trip, go_in, tunnel }
+import ./helpers/screen { check, drawn, esc, type_keys }
 import ./save
-import ./view
 
 // A build with no seasons saved this, after `first_trip` and one turn by the sixth way in.
 const saved_before_seasons: [u8] = embed "samples/before_seasons.save"
-
-// This comes home with 15.
-pub const first_trip = "\rsapassssssawwdwwwwddww"
-
-pub const esc = "\x1b"
-pub const bought = "Pack: 5 swings, 3 props, 1 clamp, 1 iron clamp"
-
-// Returns the screen after these keys are typed, and any night has passed.
-pub fn type_keys(edit state: App, keys: Str) -> Text {
-  var session = ui.Session.new((80, 24))
-  session.send_keys(keys, uses_alt: false)
-  _ = session.render((edit provider) => with ui.View = edit provider { view.show(edit state) })
-  while state.replay is not none { state.advance_replay() }
-  session.render((edit provider) => with ui.View = edit provider { view.show(edit state) }).text()
-}
-
-// Each phrase has to be on the screen whole, so that Purse 15 doesn't pass for Purse 1.
-pub fn check(edit state: App, keys: Str, phrases: [Str]) {
-  screen = type_keys(edit state, keys).replace("\n", "  ") + "  "
-  for phrase in phrases { expect screen.contains(" {phrase}  ") }
-}
 
 test "amber that's brought home goes into the purse and the haul" {
   var state = App.new(Game.new(14))
@@ -53,12 +32,6 @@ test "the purse comes along to each mountain, and is the score after the fifth" 
 test "a season that scores nothing is still the best so far" {
   var state = App.new(Game.new(14))
   check(edit state, "ny".repeat(5), ["Best season 0"])
-}
-
-pub fn after_shopping() -> App {
-  var state = App.new(Game.new(14))
-  _ = type_keys(edit state, first_trip + "b122234" + esc)
-  state
 }
 
 test "the store shows each item's price and use, and sells nothing to an empty purse" {
@@ -93,26 +66,6 @@ test "the store can't be opened underground" {
   var state = App.new(Game.new(14))
   check(edit state, first_trip + "\rb1", ["The store is back at camp.", "Purse 15"])
   expect state.dialog is none
-}
-
-// After shopping, these go in by the sixth way, and dig `tunnel` as far as a vein.
-pub const go_in = "d\r"
-pub const dig = "sasaas"
-
-pub fn tunnel() -> List<Spot> {
-  [(21, 8), (21, 9), (20, 9), (20, 10), (19, 10), (18, 10), (18, 11)].map(
-    ((column, row)) => grid.spot_at(column, row)
-  )
-}
-
-// Returns what the map shows at these spots. It starts under the title, and one column in.
-pub fn drawn(edit state: App, spots: [Spot]) -> List<Text> {
-  screen = type_keys(edit state, "")
-  rows = screen.lines().map(line => line.pad_end(80).char_list())
-  spots.map(spot => {
-    glyphs = rows[1 + grid.row_of(spot)][1 + 3 * grid.column_of(spot)..][..3]
-    glyphs.map(glyph => "{glyph}").join("")
-  })
 }
 
 fn check_morning(edit state: App) {

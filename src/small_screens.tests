@@ -4,14 +4,15 @@ import extra/term_ui as ui
 import ./app { App }
 import ./game { Game }
 import ./ground
-import ./layout { veteran_of }
-import ./map
+import ./helpers/screen {
+  check_entries, check_parts, check_sentences, page_down, render, type_in, words_of,
+}
 import ./helpers/sketch { game_on }
+import ./helpers/veteran { veteran_of }
+import ./map
 import ./store
-import ./view
 
 const smallest = (46, 15)
-const page_down = "\x1b[6~"
 
 const camp_keys = ["←→ choose", "Enter go in", "b store", "n new mountain", "? help", "q quit"]
 
@@ -23,35 +24,13 @@ const store_keys = ["1 to 4 buy", "Esc back to camp"]
 const help_keys = ["←↑↓→, wasd or hjkl move", "Esc back to the game"]
 const goods = ["1 5 swings 2", "2 1 prop 1", "3 1 clamp 3", "4 1 iron clamp 6"]
 
-// Returns the text on the screen after these keys are typed.
-fn type_keys(edit session: ui.Session, edit state: App, keys: Str) -> Text {
-  session.send_keys(keys, uses_alt: false)
-  session.render((edit provider) => with ui.View = edit provider { view.show(edit state) }).text()
-}
-
-// Returns the screen's words in the order that they're read, without a dialog's sides.
-fn words_of(screen: Str) -> Text {
-  " {screen.replace("│", " ").replace("┃", " ").words().list().join(" ")} "
-}
-
-// Each of these has to show whole, though it may take more than one row.
-fn check_sentences(screen: Str, sentences: [Str]) {
-  for sentence in sentences { expect words_of(screen).contains(words_of(sentence)) }
-}
-
-// Each of these has to show whole on one row, and two columns from any other.
-fn check_entries(screen: Str, entries: [Str]) {
-  spaced = screen.replace("│", " ").replace("┃", " ").replace("\n", "   ") + "  "
-  for entry in entries { expect spaced.contains("  {entry}  ") }
-}
-
 test "the smallest screen shows the camp's message and keys, and the store all at once" {
   var state = App.new(Game.new(14)), session = ui.Session.new(smallest)
-  camp = type_keys(edit session, edit state, "")
+  camp = render(edit session, edit state)
   check_sentences(camp, ["The mountain is asleep. Press ? to learn how to play."])
   check_entries(camp, camp_keys)
 
-  shop = type_keys(edit session, edit state, "b1")
+  shop = type_in(edit session, edit state, "b1")
   check_sentences(shop, ["Purse 0", "Pack: empty", "You can't pay for that."])
   check_sentences(shop, goods)
   check_entries(shop, store_keys)
@@ -59,25 +38,23 @@ test "the smallest screen shows the camp's message and keys, and the store all a
 
 test "on the smallest screen, the help says how to scroll, and names g and q" {
   var state = App.new(Game.new(14)), session = ui.Session.new(smallest)
-  var pages = type_keys(edit session, edit state, "?")
+  var pages = type_in(edit session, edit state, "?")
   expect pages.contains("PgDn")
-  for _ in 0..5 { pages.add(type_keys(edit session, edit state, page_down)) }
-  for part in ["(g)", "(q)", "rock, to dig", "no sap: stays open", "heartstone: 15"] {
-    expect pages.contains(part)
-  }
+  for _ in 0..5 { pages.add(type_in(edit session, edit state, page_down)) }
+  check_parts(pages, ["(g)", "(q)", "rock, to dig", "no sap: stays open", "heartstone: 15"])
 }
 
 test "the smallest screen shows a trip's keys, and all that a miner who's caught is told" {
   var state = App.new(Game.new(14)), session = ui.Session.new(smallest)
-  trip = type_keys(edit session, edit state, "\rsapassssssawwdwwwwddw")
+  trip = type_in(edit session, edit state, "\rsapassssssawwdwwwwddw")
   check_sentences(trip, ["Sack 15", "9 turns to spare"])
   check_entries(trip, trip_keys)
   expect trip.contains("@10")
 
-  check_sentences(type_keys(edit session, edit state, "s"), [
+  check_sentences(type_in(edit session, edit state, "s"), [
     "The walls close and squeeze you out like a splinter. You lose 15 in amber.",
   ])
-  check_sentences(type_keys(edit session, edit state, "u"), ["There's nothing to take back."])
+  check_sentences(type_in(edit session, edit state, "u"), ["There's nothing to take back."])
 }
 
 fn keys_under_map(current: Game) -> List<Text> {
@@ -152,11 +129,11 @@ test "from 46 by 15 up, the most crowded screens cut nothing off" {
   set_time_limit(120s)
   var state = crowded_game(is_underground: each(false, true)), session = ui.Session.new(smallest)
   if each(false, true) { state.warning = longest_warning }
-  _ = type_keys(edit session, edit state, each("", "?", "b4", "ng"))
+  _ = type_in(edit session, edit state, each("", "?", "b4", "ng"))
   rows = each(15, 16, 17, 18, 19, 20, 21, 22, 23, 24, 25, 33)
   for columns in 46..=90 {
     session.resize((columns, rows))
-    screen = type_keys(edit session, edit state, "")
+    screen = render(edit session, edit state)
     check_screen(state, screen)
   }
 }
@@ -171,11 +148,11 @@ test "from 46 by 15 up, no keys lead to a screen that cuts anything off" (
   choices: List<u8>,
 ) {
   var state = App.new(Game.new(seed)), session = ui.Session.new((columns, rows))
-  _ = type_keys(edit session, edit state, "")
+  _ = render(edit session, edit state)
   for choice in choices.first_items(60) {
     events = session.active_events()
     session.send_event(events[choice % events.size])
-    screen = type_keys(edit session, edit state, "")
+    screen = render(edit session, edit state)
     if session.has_quit() { return }
     check_screen(state, screen)
   }
@@ -190,15 +167,15 @@ fn dialog_words(screen: Str) -> Set<Text> {
 test "from 46 by 15 up, all of the help can be read, and it says how if that takes scrolling" {
   set_time_limit(120s)
   var state = App.new(Game.new(14)), session = ui.Session.new((80, 24))
-  whole = dialog_words(type_keys(edit session, edit state, "?"))
+  whole = dialog_words(type_in(edit session, edit state, "?"))
   if each(false, true) { state.warning = longest_warning }
   rows = each(15, 16, 20, 23, 24, 25, 30, 36, 50)
   for columns in 46..=86 {
     session = ui.Session.new((columns, rows))
-    first = type_keys(edit session, edit state, "")
+    first = render(edit session, edit state)
     var pages: List<Text> = [first]
     loop {
-      next = type_keys(edit session, edit state, page_down)
+      next = type_in(edit session, edit state, page_down)
       if pages.has(next) { break }
       pages.push(next)
     }
@@ -215,6 +192,6 @@ test "from 46 by 15 up, all of the help can be read, and it says how if that tak
 
 test "the keys still work on a screen that's too small to show them" {
   var state = App.new(Game.new(14)), session = ui.Session.new((each(0, 1, 5, 46), each(0, 1, 3)))
-  _ = type_keys(edit session, edit state, "b1\x1b?q\rq")
+  _ = type_in(edit session, edit state, "b1\x1b?q\rq")
   expect state.game.trip is not none and session.has_quit()
 }

@@ -2,7 +2,8 @@
 import ./app { App }
 import ./game { Game }
 import ./grid { Spot }
-import ./season_trips { after_shopping, bought, check, dig, drawn, esc, go_in, tunnel, type_keys }
+import ./helpers/mountain_14 { after_shopping, bought, dig, go_in, tunnel }
+import ./helpers/screen { check, drawn, esc, type_keys }
 
 const taken_back = "Your last turn was taken back."
 const nothing = "There's nothing to take back."

@@ -1,22 +1,8 @@
-// A Session runs the view with no terminal.
-import extra/tui { Frame }
 import ./game { Game }
+import ./helpers/screen { check_parts, enter, esc, morning_screen, render, type_in, type_keys }
 import ./helpers/sketch { game_on }
 
-const enter = "\r"
-
 fn app_on(picture: Str) -> App { App.new(game_on(picture)) }
-
-fn render(edit session: ui.Session, edit state: App) -> Frame {
-  session.render((edit provider) => with ui.View = edit provider { show(edit state) })
-}
-
-// Returns the text on the screen after these keys are typed.
-fn type_keys(edit state: App, keys: Str, size: (Int, Int) = (80, 24)) -> Text {
-  var session = ui.Session.new(size)
-  session.send_keys(keys)
-  render(edit session, edit state).text()
-}
 
 test "each open cell shows its count, which runs down" {
   var state = app_on(" ....H")
@@ -99,14 +85,13 @@ test "a spent mountain gives its verdict, and a new one needs a yes" {
 
 test "after a trip, the player watches the tunnel close" {
   var state = app_on(" ...H"), session = ui.Session.new((80, 24))
-  session.send_keys(enter + "daa")
-  expect not render(edit session, edit state).text().contains("╳")
+  expect not type_in(edit session, edit state, enter + "daa").contains("╳")
   for _ in 0..100 {
     session.advance(replay_beat)
     _ = render(edit session, edit state)
   }
 
-  expect state.replay is none and render(edit session, edit state).text().contains("╳╳╳╳╳╳")
+  expect state.replay is none and render(edit session, edit state).contains("╳╳╳╳╳╳")
 }
 
 test "a trip that begins during the replay shows the real mountain" {
@@ -119,9 +104,7 @@ test "the help fits on the screen, and no turn passes behind it" {
   var state = app_on(" ...H")
   screen = type_keys(edit state, enter + "?")
   expect screen.contains("heartstone: 15") and screen.contains("back to the game")
-  expect ["iron clamp (i)", "At camp (b)", "is your score.", "Ø  iron clamp"].all(
-    part => screen.contains(part)
-  )
+  check_parts(screen, ["iron clamp (i)", "At camp (b)", "is your score.", "Ø  iron clamp"])
   before = state.game
   expect not type_keys(edit state, "d.p?").contains("How to play") and state.game == before
 }
@@ -129,8 +112,7 @@ test "the help fits on the screen, and no turn passes behind it" {
 test "a scar over a vein looks like a scar, even without color" {
   var state = app_on(" .==H")
   _ = type_keys(edit state, enter + "ddaaa")
-  while state.replay is not none { state.advance_replay() }
-  expect type_keys(edit state, "").contains("╳━╳(♥)")
+  expect morning_screen(edit state).contains("╳━╳(♥)")
 }
 
 test "no keys leave the miner at camp without a way in chosen, while there is one" (
@@ -152,7 +134,7 @@ test "no keys leave the miner at camp without a way in chosen, while there is on
 test "a narrow screen still shows every figure" {
   var state = app_on(" .H")
   screen = type_keys(edit state, enter, (46, 14))
-  expect ["Ways in 1", "Sack 0", "8 turns to spare"].all(figure => screen.contains(figure))
+  check_parts(screen, ["Ways in 1", "Sack 0", "8 turns to spare"])
 }
 
 test "Esc says no to giving up, and to leaving the mountain" {
@@ -160,7 +142,7 @@ test "Esc says no to giving up, and to leaving the mountain" {
   _ = type_keys(edit state, each("n", enter + "g"))
   before = state.game
   expect state.dialog is not none
-  _ = type_keys(edit state, "\x1b")
+  _ = type_keys(edit state, esc)
   expect state.dialog is none and state.game == before
 }
 
@@ -181,21 +163,20 @@ test "the question about giving up doesn't cut a count of 14 down to 1" {
 test "Enter does nothing in the help, so a second one doesn't go in" {
   var state = App.new(Game.new(14))
   expect type_keys(edit state, "?" + enter + enter).contains("How to play")
-  screen = type_keys(edit state, "\x1b")
+  screen = type_keys(edit state, esc)
   expect screen.contains("for trip 1.") and screen.contains("Ways in 9")
   expect state.game == Game.new(14)
 }
 
 test "Esc, ? and q each close the help" {
   var state = App.new(Game.new(14))
-  _ = type_keys(edit state, "?" + each("\x1b", "?", "q"))
+  _ = type_keys(edit state, "?" + each(esc, "?", "q"))
   expect state.dialog is none
 }
 
 test "a key that closes a dialog leaves the game alone if it's pressed again" {
   var state = App.new(Game.new(14)), session = ui.Session.new((80, 24))
-  session.send_keys(each("", enter))
-  _ = render(edit session, edit state)
+  _ = type_in(edit session, edit state, each("", enter))
   state.dialog = each(Dialog.all)
   _ = render(edit session, edit state)
 
