@@ -1,5 +1,5 @@
 import ./game { Game }
-import ./helpers/screen { check_parts, enter, esc, morning_screen, render, type_in, type_keys }
+import ./helpers/screen { enter, esc, morning_screen, render, type_in, type_keys }
 import ./helpers/sketch { game_on }
 
 fn app_on(picture: Str) -> App { App.new(game_on(picture)) }
@@ -35,16 +35,6 @@ test "giving up needs a yes" {
   _ = type_keys(edit state, "dn")
   expect state.game.trip?.at == 1
   expect type_keys(edit state, "gy").contains("spits you out")
-}
-
-test "a small screen follows the miner" {
-  var state = app_on(" ....................#H")
-  expect type_keys(edit state, enter + "d".repeat(18), (30, 10)).contains("@ ∞")
-}
-
-test "a screen of any size can be drawn" (columns: u8, rows: u8) {
-  var state = App.new(Game.new(1))
-  _ = type_keys(edit state, enter + "g", (Int(columns), Int(rows)))
 }
 
 test "amber goes into the sack, and then to camp" {
@@ -100,15 +90,6 @@ test "a trip that begins during the replay shows the real mountain" {
   expect screen.contains("╳╳╳╳╳╳") and screen.contains("@")
 }
 
-test "the help fits on the screen, and no turn passes behind it" {
-  var state = app_on(" ...H")
-  screen = type_keys(edit state, enter + "?")
-  expect screen.contains("heartstone: 15") and screen.contains("back to the game")
-  check_parts(screen, ["iron clamp (i)", "At camp (b)", "is your score.", "Ø  iron clamp"])
-  before = state.game
-  expect not type_keys(edit state, "d.p?").contains("How to play") and state.game == before
-}
-
 test "a scar over a vein looks like a scar, even without color" {
   var state = app_on(" .==H")
   _ = type_keys(edit state, enter + "ddaaa")
@@ -131,12 +112,6 @@ test "no keys leave the miner at camp without a way in chosen, while there is on
   }
 }
 
-test "a narrow screen still shows every figure" {
-  var state = app_on(" .H")
-  screen = type_keys(edit state, enter, (46, 14))
-  check_parts(screen, ["Ways in 1", "Sack 0", "8 turns to spare"])
-}
-
 test "Esc says no to giving up, and to leaving the mountain" {
   var state = app_on(" ..H")
   _ = type_keys(edit state, each("n", enter + "g"))
@@ -151,13 +126,6 @@ test "a miner who's caught is told what they lost" {
   screen = type_keys(edit state, enter + "d" + ".".repeat(9))
   expect screen.contains("like a splinter. You lose 3 in amber.")
     and screen.contains("Purse 0   Haul 0")
-}
-
-test "the question about giving up doesn't cut a count of 14 down to 1" {
-  var state = App.new(Game.new(1))
-  expect type_keys(edit state, "aaa" + enter + "ddw").contains("@14")
-  screen = type_keys(edit state, "g")
-  expect screen.contains("@14") or not screen.contains("@1")
 }
 
 test "Enter does nothing in the help, so a second one doesn't go in" {

@@ -6,8 +6,7 @@ import ./forecast
 import ./game { Action, Game }
 import ./grid { Spot }
 import ./ground { Ground }
-import ./helpers/screen { cells_at, count_in, glyph_rows, morning_screen, type_keys }
-import ./helpers/sketch { game_on }
+import ./helpers/screen { cells_at, count_in, morning_screen, type_keys }
 
 // Returns some keys, and what README.md says that they do. Most steps lead into the mountain.
 fn random_move(state: App, edit rng: random.Rng) -> (Text, Action) {
@@ -64,31 +63,6 @@ test "each key plays its action, and the map shows every scar, every count and w
     counts = forecast.countdowns(expected.terrain, expected.veins)
     for spot, glyphs in cells_at(screen, grid.spots_where(_ => true)) {
       check_cell(expected, spot, glyphs, counts[spot], is_lit[spot])
-    }
-  }
-}
-
-// Returns the column and the row of a dialog's corner.
-fn find_corner(rows: [List<Char>], corner: Char) -> (Int, Int) {
-  row = rows.find_where(glyphs => glyphs.has(corner)) else panic("there's no dialog")
-  (rows[row].find(corner) else panic("that row has the corner"), row)
-}
-
-test "a dialog hides all of a count or none of it, on a screen of any width" {
-  // Two rows in every three are tunnel, from one side of the map to the other.
-  (vein, tunnel) = ("=".repeat(grid.width), "{"o".repeat(13)}={"o".repeat(12)}")
-  picture = "H{vein[1..]}" + "\n{tunnel}\n{tunnel}\n{vein}".repeat(6)
-  var state = App.new(game_on(picture))
-  size = (each(20..130), 24)
-  uncovered = glyph_rows(type_keys(edit state, "", size), size.0)
-
-  state.dialog = each(app.Dialog.all)
-  covered = glyph_rows(type_keys(edit state, "", size), size.0)
-  (left, top) = find_corner(covered, '╭')
-  (right, bottom) = find_corner(covered, '╯')
-  for glyphs in uncovered[top..bottom + 1] {
-    for edge in [left, right + 1] {
-      expect not (0 < edge < size.0 and glyphs[edge - 1].is_digit() and glyphs[edge].is_digit())
     }
   }
 }

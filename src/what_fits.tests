@@ -1,11 +1,14 @@
-// These tests read what the player is told off screens of 46 by 15 and up.
+// These tests look at what fits on the screen. From 46 by 15 up, nothing may be cut off, and below
+// that the game still has to be playable.
 import system { FsError }
 import extra/term_ui as ui
 import ./app { App }
 import ./game { Game }
+import ./grid
 import ./ground
 import ./helpers/screen {
-  check_entries, check_parts, check_sentences, page_down, render, type_in, words_of,
+  check_entries, check_parts, check_sentences, enter, glyph_rows, page_down, render, type_in,
+  type_keys, words_of,
 }
 import ./helpers/sketch { game_on }
 import ./helpers/veteran { veteran_of }
@@ -188,6 +191,105 @@ test "from 46 by 15 up, all of the help can be read, and it says how if that tak
     expect dialog_words(text).has_all(whole)
     for (sample, meaning) in map.legend() { check_entries(text, ["{sample.text} {meaning}"]) }
   }
+}
+
+// From 80 columns up, nothing may end in an ellipsis either.
+fn check_width(edit state: App, columns: Int, keys: Str, parts: [Str]) {
+  screen = type_keys(edit state, keys, (columns, 24))
+  check_parts(screen, parts)
+  if columns >= 80 { expect not screen.contains("…") }
+}
+
+test "every figure shows whole, on a screen of 46 columns or more" {
+  var state = veteran_of(Game.new(14))
+  columns = each(46..=82)
+  always_shown = ["Mountain 1 of 5", "Purse 999", "Haul 200", "In reach 133", "Ways in 9"]
+  check_width(edit state, columns, "", always_shown)
+  check_width(edit state, columns, "", ["Record 210", "Best season 1000", "for trip 100."])
+  check_width(edit state, columns, "", ["Pack: 15 swings, 3 props, 2 clamps, 1 iron"])
+  check_width(edit state, columns, "b", ["Purse 999", "1 iron clamp     6", "too."])
+
+  state = crowded_game(is_underground: true)
+  check_width(edit state, columns, "", always_shown)
+  check_width(edit state, columns, "", [
+    "Pick 34", "Props 6", "Clamps 4", "Iron 1", "Sack 100", "turns to spare",
+  ])
+}
+
+test "the verdict fits beside the figures at camp" {
+  var state = crowded_game(is_underground: false)
+  check_width(edit state, 80, "", ["200 in 99 trips: the stuff of legend.", "Best season 1000"])
+  check_width(edit state, 80, "", ["2 clamps, 1 iron clamp", "Record 210", "q quit"])
+}
+
+test "a trip's keys and the help both mention u, and show whole" {
+  var state = App.new(Game.new(14))
+  check_width(edit state, 80, "\r", ["←↑↓→ dig", "u undo", "q quit"])
+  check_width(edit state, 80, "?", [
+    "How to play",
+    "Digging.",
+    "take back your last turn (u)",
+    "@  you",
+    "back to the game",
+    "╯",
+  ])
+}
+
+test "a narrow screen still shows every figure" {
+  var state = App.new(game_on(" .H"))
+  screen = type_keys(edit state, enter, (46, 14))
+  check_parts(screen, ["Ways in 1", "Sack 0", "8 turns to spare"])
+}
+
+test "the help fits on the screen, and no turn passes behind it" {
+  var state = App.new(game_on(" ...H"))
+  screen = type_keys(edit state, enter + "?")
+  expect screen.contains("heartstone: 15") and screen.contains("back to the game")
+  check_parts(screen, ["iron clamp (i)", "At camp (b)", "is your score.", "Ø  iron clamp"])
+  before = state.game
+  expect not type_keys(edit state, "d.p?").contains("How to play") and state.game == before
+}
+
+// Returns the column and the row of a dialog's corner.
+fn find_corner(rows: [List<Char>], corner: Char) -> (Int, Int) {
+  row = rows.find_where(glyphs => glyphs.has(corner)) else panic("there's no dialog")
+  (rows[row].find(corner) else panic("that row has the corner"), row)
+}
+
+test "a dialog hides all of a count or none of it, on a screen of any width" {
+  // Two rows in every three are tunnel, from one side of the map to the other.
+  (vein, tunnel) = ("=".repeat(grid.width), "{"o".repeat(13)}={"o".repeat(12)}")
+  picture = "H{vein[1..]}" + "\n{tunnel}\n{tunnel}\n{vein}".repeat(6)
+  var state = App.new(game_on(picture))
+  size = (each(20..130), 24)
+  uncovered = glyph_rows(type_keys(edit state, "", size), size.0)
+
+  state.dialog = each(app.Dialog.all)
+  covered = glyph_rows(type_keys(edit state, "", size), size.0)
+  (left, top) = find_corner(covered, '╭')
+  (right, bottom) = find_corner(covered, '╯')
+  for glyphs in uncovered[top..bottom + 1] {
+    for edge in [left, right + 1] {
+      expect not (0 < edge < size.0 and glyphs[edge - 1].is_digit() and glyphs[edge].is_digit())
+    }
+  }
+}
+
+test "the question about giving up doesn't cut a count of 14 down to 1" {
+  var state = App.new(Game.new(1))
+  expect type_keys(edit state, "aaa" + enter + "ddw").contains("@14")
+  screen = type_keys(edit state, "g")
+  expect screen.contains("@14") or not screen.contains("@1")
+}
+
+test "a small screen follows the miner" {
+  var state = App.new(game_on(" ....................#H"))
+  expect type_keys(edit state, enter + "d".repeat(18), (30, 10)).contains("@ ∞")
+}
+
+test "a screen of any size can be drawn" (columns: u8, rows: u8) {
+  var state = App.new(Game.new(1))
+  _ = type_keys(edit state, enter + "g", (Int(columns), Int(rows)))
 }
 
 test "the keys still work on a screen that's too small to show them" {
