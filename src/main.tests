@@ -155,3 +155,33 @@ test "the game is kept under XDG_DATA_HOME if that's set, and otherwise under HO
   Stdin.after(1s, "q")
   expect main() == 0 and Fs.files.has("data/mountain-that-heals/mountain.save")
 }
+
+test "without XDG_DATA_HOME, the game is kept under LOCALAPPDATA and not under HOME" {
+  run_as_written()
+  Env.arguments = []
+  (Env.vars["LOCALAPPDATA"], Env.vars["HOME"]) = ("local", "home")
+  Stdin.after(1s, "q")
+  expect main() == 0 and Fs.files.keys() == ["local/mountain-that-heals/mountain.save"]
+  expect not io.exists("home")
+}
+
+test "with nowhere to keep the game, it asks for --save" {
+  run_as_written()
+  Env.arguments = []
+  expect main() == 1
+  expect Log.lines == ["mountain: HOME: it isn't set, so name a folder with --save"]
+}
+
+test "the largest seed is accepted" {
+  run_as_written()
+  Env.arguments = ["--save", "saves", "--seed", "4294967295"]
+  Stdin.after(1s, "q")
+  expect main() == 0 and save.read("saves") == Game.new(4294967295)
+}
+
+test "a seed that's too large is refused before any folder is made" {
+  run_as_written()
+  Env.arguments = ["--save", "saves", "--seed", "4294967296"]
+  expect main() == 2 and not io.exists("saves")
+  expect Log.lines.any(line => line.contains("--seed must be from 0 to 4294967295"))
+}

@@ -1,6 +1,8 @@
 import system { FakeDisk }
 import ./grid
 import ./ground
+import ./helpers/mountain_14 { after_shopping, dig, go_in }
+import ./helpers/screen { type_keys }
 
 with Fs, Disk, FileInfo, FileControl = FakeDisk.new(), Held = Holder.new()
 
@@ -53,6 +55,16 @@ fn file_for(current: Game) -> List<u8> {
   io.remove("saves/mountain.save")  // An earlier build's file for this game would be left as it is.
   write("saves", current)
   Fs.files["saves/mountain.save"]
+}
+
+// The built program saved this after the same keys as in the test below.
+const sample_with_iron_clamp: [u8] = embed "samples/iron_clamp_set.save"
+
+// The bytes depend on the names of the saved fields and cases, so a rename can change them.
+test "a game is saved as the very bytes that an earlier build saved" {
+  var state = after_shopping()
+  _ = type_keys(edit state, go_in + dig + "i")
+  expect file_for(state.game) == sample_with_iron_clamp
 }
 
 test "one wrong bit in a save doesn't put amber in the camp" {

@@ -16,6 +16,30 @@ test "amber that's brought home goes into the purse and the haul" {
   check(edit state, first_trip, ["Purse 15", "Haul 15", "In reach 118", "Ways in 8"])
 }
 
+test "the player is told what they've found, and what they've come out with" {
+  var state = App.new(Game.new(14))
+  check(edit state, "\rsapas", ["You pry out a nugget of amber, worth 3."])
+  state = App.new(Game.new(14))
+  check(edit state, first_trip, ["You're out, with 15 in amber!"])
+  state = App.new(Game.new(14))
+  check(edit state, "\rw", ["You're out, with an empty sack.", "Ways in 8"])
+}
+
+test "a mountain that gave nothing barely felt you" {
+  var state = App.new(Game.new(14))
+  check(edit state, "\rgy".repeat(9), [
+    "Ways in 0",
+    "No amber is in reach. 0 in 9 trips: it barely felt you.",
+  ])
+}
+
+test "two good trips make an honest living" {
+  var state = App.new(Game.new(14))
+  check(edit state, first_trip + "dddd\rsssdcpdddddwdcpddwwssaaasaaaaaawwwa", ["Haul 52"])
+  expect state.game.trip is none
+  check(edit state, "\rgy".repeat(7), ["No amber is in reach. 52 in 9 trips: an honest living."])
+}
+
 test "the purse comes along to each mountain, and is the score after the fifth" {
   var state = App.new(Game.new(14))
   check(edit state, first_trip + "ny", ["Mountain 2 of 5", "Purse 15", "Haul 0", "Record 15"])
@@ -130,4 +154,11 @@ test "a save from before there were seasons opens as mountain 1, with its amber 
   var replayed = App.new(Game.new(14))
   _ = type_keys(edit replayed, first_trip + "d\r")
   expect state.game == replayed.game
+}
+
+test "the largest seed is followed by 0" {
+  var state = App.new(Game.new(4294967295))
+  check(edit state, "", ["In reach 176"])
+  check(edit state, "ny", ["Mountain 2 of 5", "In reach 175", "Ways in 7"])
+  expect state.game.seed == 0
 }

@@ -6,6 +6,7 @@ import ./app { App }
 import ./game { Game }
 import ./grid
 import ./ground
+import ./helpers/mountain_14 { bought, first_trip }
 import ./helpers/screen {
   check_entries, check_parts, check_sentences, enter, glyph_rows, page_down, render, type_in,
   type_keys, words_of,
@@ -37,6 +38,29 @@ test "the smallest screen shows the camp's message and keys, and the store all a
   check_sentences(shop, ["Purse 0", "Pack: empty", "You can't pay for that."])
   check_sentences(shop, goods)
   check_entries(shop, store_keys)
+}
+
+test "on the smallest screen, the store puts each use under its item, until the pack needs the rows" {
+  var state = App.new(Game.new(14)), session = ui.Session.new(smallest)
+  roomy = type_in(edit session, edit state, first_trip + "b")
+  rows = roomy.lines()
+  item = rows.find_where(row => row.contains("5 swings")) else panic("there are no swings for sale")
+  check_entries(rows[item + 1], ["Your pick digs further."])
+
+  crowded = type_in(edit session, edit state, "122234")
+  check_sentences(crowded, ["Purse 1", bought, "You buy 1 iron clamp for 6."])
+  check_sentences(crowded, goods)
+  expect not ["Your pick", "Holds cells", "Dries"].any(start => crowded.contains(start))
+}
+
+test "the title shows, and the pack shares a row, at 80 columns but not at 79" {
+  var state = App.new(Game.new(14))
+  wide = type_keys(edit state, "", (80, 24))
+  expect wide.starts_with(" The Mountain That Heals")
+  expect wide.lines().any(row => row.contains("Mountain 1 of 5") and row.contains("Pack: empty"))
+
+  narrow = type_keys(edit state, "", (79, 24))
+  expect narrow.starts_with(" Purse 0") and narrow.lines().any(row => row.trim() == "Pack: empty")
 }
 
 test "on the smallest screen, the help says how to scroll, and names g and q" {
