@@ -113,6 +113,13 @@ pub table Refusal | message: Str {
   left_a_scar     | "That turn can't be taken back: a cell closed, and a scar is for ever."
 }
 
+pub table Verdict | message: Str {
+  slight          | "it barely felt you."
+  honest          | "an honest living."
+  masterly        | "a master's haul."
+  legendary       | "the stuff of legend."
+}
+
 pub fn Game.new(seed: u32, stage: Stage = 1) -> Game {
   (grown, veins) = generate.mountain(seed)
   Game { ..Game.on(season.with_ways_scarred(grown, stage), veins, seed), stage }
@@ -214,6 +221,17 @@ pub fn Game.amber_in_reach(self) -> Int {
 
 // Whether the mountain has nothing more to give.
 pub fn Game.is_spent(self) -> Bool { @trip is none and @amber_in_reach() == 0 }
+
+// Judges the haul by its share of all the amber that the mountain had.
+pub fn Game.verdict(self) -> Verdict {
+  missed = @lost + @terrain.sum(cell => cell.worth())
+  match 100 * @banked / max(@banked + missed, 1) {
+    0..=24 => :slight
+    25..=49 => :honest
+    50..=74 => :masterly
+    else => :legendary
+  }
+}
 
 // Plays one turn: the miner acts, and then the mountain heals.
 pub fn Game.act(edit self, action: Action) -> Outcome {

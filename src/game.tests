@@ -175,6 +175,24 @@ test "a mountain is spent once scars wall off the last of its amber" {
   expect game.amber_in_reach() == 0 and game.is_spent()
 }
 
+test "each quarter of the amber earns a better verdict, and what's buried or lost counts against it" {
+  (percent, expected): (Size, Verdict) = each(
+    (0, :slight),
+    (24, :slight),
+    (25, :honest),
+    (49, :honest),
+    (50, :masterly),
+    (74, :masterly),
+    (75, :legendary),
+    (97, :legendary),
+  )
+  expect Game { ..game_on(" *H"), banked: percent, lost: 97 - percent }.verdict() == expected
+}
+
+test "a mountain that never had amber barely felt you" {
+  expect game_on(" .H").verdict() is :slight
+}
+
 test "amber that's deeper than a pick lasts is out of reach" {
   expect game_on(" {".".repeat(19)}**#H").amber_in_reach() == 3
 }

@@ -154,21 +154,10 @@ fn camp_prompt(current: Game, width: ui.Length = :fit) {
 
   trips = current.trips_begun.with_noun("trip", "trips")
   ui.text(
-    "No amber is in reach. {current.banked} in {trips}: {verdict(current)}",
+    "No amber is in reach. {current.banked} in {trips}: {current.verdict().message}",
     style: heading,
     width: width,
   )
-}
-
-// Judges a haul by its share of all the amber that the mountain had.
-fn verdict(current: Game) -> Str {
-  missed = current.lost + current.terrain.sum(cell => cell.worth())
-  match 100 * current.banked / max(current.banked + missed, 1) {
-    0..=24 => "it barely felt you."
-    25..=49 => "an honest living."
-    50..=74 => "a master's haul."
-    else => "the stuff of legend."
-  }
 }
 
 fn trip_status(current: Game, trip: Trip, escape: Escape) {
