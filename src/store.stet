@@ -4,14 +4,8 @@ import extra/tui { Style }
 import ./app { App }
 import ./gear { Pack, Tool }
 import ./ground
+import ./keys { key_to_buy }
 import ./page { Page, paragraph }
-
-table key_for(tool: Tool) -> Char {
-  :swing => '1'
-  :prop  => '2'
-  :clamp => '3'
-  :iron  => '4'
-}
 
 table use_of(tool: Tool) -> Text {
   :swing => "Your pick digs further."
@@ -26,7 +20,7 @@ pub fn describe(pack: Pack) -> Text {
   "Pack: {held.map(tool => tool.counted(pack.count(tool))).join(", ")}"
 }
 
-pub fn show(edit state: App, columns: Size, rows: Int, footer: Page) {
+pub fn show(state: App, columns: Size, rows: Int, footer: Page) {
   holdings: Page = [
     paragraph("Purse {state.game.purse()}", Style { bold: true }),
     paragraph(describe(state.game.pack)),
@@ -40,10 +34,6 @@ pub fn show(edit state: App, columns: Size, rows: Int, footer: Page) {
   ui.column(gap: if has_gaps { 1 } else { 0 }, () => {
     for section in sections { page.show(section) }
   })
-
-  for tool in Tool.all {
-    if ui.is_pressed(:char(key_for(tool))) { state.buy(tool) }
-  }
 }
 
 // Where the list of goods says what each is for.
@@ -64,7 +54,7 @@ fn listing(place: Uses) -> Page {
   for tool in Tool.all {
     item = tool.counted(tool.per_purchase)
     purpose = if place is :beside { use_of(tool) } else { "" }
-    goods.push(paragraph(line("{key_for(tool)}", item, "{tool.price}", "{tool.room}", purpose)))
+    goods.push(paragraph(line("{key_to_buy(tool)}", item, "{tool.price}", "{tool.room}", purpose)))
     if place is :below { goods.push(paragraph("     {use_of(tool)}")) }
   }
 

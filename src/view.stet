@@ -1,11 +1,12 @@
-// What the screen shows, and what each key does.
+// What the screen shows.
 import extra/term_ui as ui
-import extra/tui { Key, Run, Style }
+import extra/tui { Run, Style }
 import ./app { App, Dialog }
 import ./game { Game, Trip }
-import ./grid { Direction }
+import ./grid
 import ./ground
 import ./help
+import ./keys
 import ./map { Scene }
 import ./page { Page }
 import ./routes { Escape }
@@ -42,13 +43,6 @@ table takes_the_screen(dialog: Dialog, is_small: Bool) -> Bool {
   _                         | _    => false
 }
 
-table keys_for(direction: Direction) -> [Key; 3] {
-  :up    => [:up, :char('w'), :char('k')]
-  :down  => [:down, :char('s'), :char('j')]
-  :left  => [:left, :char('a'), :char('h')]
-  :right => [:right, :char('d'), :char('l')]
-}
-
 // This runs again after every key, so it changes the state only inside a handler.
 pub fn show(edit state: App) {
   ui.with_size((columns, rows) => show_on(Screen { columns, rows }, edit state))
@@ -59,20 +53,11 @@ fn show_on(screen: Screen, edit state: App) {
   ui.column(height: :fill, padding: (1, 0), () => {
     title_bar(state.game)
     ui.canvas((edit frame) => scene.draw(edit frame))
-    if not is_covered(screen, state) { status_lines(edit state, scene) }
+    if not is_covered(screen, state) { status_lines(state, scene) }
   })
 
-  for direction in Direction.all {
-    for key in keys_for(direction) {
-      if ui.is_pressed(key) { state.steer(direction) }
-    }
-  }
-
+  keys.on_map(edit state)
   if state.replay is not none and ui.every("replay", replay_beat) { state.advance_replay() }
-  if ui.is_pressed(:char('u')) { state.take_back() }
-  if ui.is_pressed(:char('b')) { state.open_store() }
-  if ui.is_pressed(:char('?')) { state.dialog = :help }
-  if ui.is_pressed(:char('q')) { ui.quit() }
   if state.dialog is some(dialog) { show_dialog(screen, edit state, dialog) }
 }
 
@@ -80,7 +65,7 @@ fn is_covered(screen: Screen, state: App) -> Bool {
   state.dialog is some(dialog) and takes_the_screen(dialog, screen.is_small())
 }
 
-fn status_lines(edit state: App, scene: Scene) {
+fn status_lines(state: App, scene: Scene) {
   if state.game.trip is some(trip) {
     trip_status(state.game, trip, routes.escape(state.game.terrain, scene.countdowns, trip.at))
   } else {
@@ -88,7 +73,7 @@ fn status_lines(edit state: App, scene: Scene) {
   }
 
   message_line(state)
-  if state.game.trip is none { camp_keys(edit state) } else { trip_keys(edit state) }
+  if state.game.trip is none { camp_hints(state.game) } else { trip_hints() }
 }
 
 fn title_bar(current: Game) {
@@ -199,20 +184,18 @@ fn message_line(state: App) {
   ui.text(state.message)
 }
 
-fn camp_keys(edit state: App) {
+fn camp_hints(current: Game) {
   key_line([
     ("←→", "choose"),
     ("Enter", "go in"),
     ("b", "store"),
-    ("n", if state.game.is_last_mountain() { "end season" } else { "new mountain" }),
+    ("n", if current.is_last_mountain() { "end season" } else { "new mountain" }),
     ("?", "help"),
     ("q", "quit"),
   ])
-  if ui.is_pressed(:enter) { state.go_in() }
-  if ui.is_pressed(:char('n')) { state.dialog = :leave_mountain }
 }
 
-fn trip_keys(edit state: App) {
+fn trip_hints() {
   key_line([
     ("←↑↓→", "dig"),
     ("p", "prop"),
@@ -224,22 +207,17 @@ fn trip_keys(edit state: App) {
     ("?", "help"),
     ("q", "quit"),
   ])
-  if ui.is_pressed(:char('.')) { state.act(:wait) }
-  if ui.is_pressed(:char('p')) { state.act(:prop) }
-  if ui.is_pressed(:char('c')) { state.act(:pinch) }
-  if ui.is_pressed(:char('i')) { state.act(:pinch_with_iron) }
-  if ui.is_pressed(:char('g')) { state.dialog = :give_up }
 }
 
-fn key_line(keys: [(Str, Str)]) {
-  ui.with_size(height: :fit, (columns, _) => page.show(key_rows(keys, columns)))
+fn key_line(hints: [(Str, Str)]) {
+  ui.with_size(height: :fit, (columns, _) => page.show(key_rows(hints, columns)))
 }
 
 // Takes as many rows as it needs, and keeps each key with its purpose. `ui.key_help` would list the
 // four arrows one by one, which doesn't fit.
-fn key_rows(keys: [(Str, Str)], columns: Size) -> Page {
+fn key_rows(hints: [(Str, Str)], columns: Size) -> Page {
   var rows: Page = []
-  for (key, purpose) in keys {
+  for (key, purpose) in hints {
     entry: page.Paragraph = [
       Run { text: key, style: Style { bold: true } },
       Run { text: " {purpose}  ", style: muted },
@@ -255,8 +233,8 @@ fn key_rows(keys: [(Str, Str)], columns: Size) -> Page {
 }
 
 // A dialog ends with its keys, under any warning that would otherwise be out of sight.
-fn footer(screen: Screen, state: App, keys: [(Str, Str)]) -> Page {
-  var rows = key_rows(keys, screen.inner_columns())
+fn footer(screen: Screen, state: App, hints: [(Str, Str)]) -> Page {
+  var rows = key_rows(hints, screen.inner_columns())
   if is_covered(screen, state) and state.warning is some(warning) {
     rows.insert(0, page.paragraph(warning, alarm))
   }
@@ -289,8 +267,8 @@ fn show_help(screen: Screen, edit state: App) {
   columns = screen.inner_columns()
   move = ("←↑↓→, wasd or hjkl", "move")
   close = ("Esc", "back to the game")
-  (contents, keys) = (help.contents(columns), footer(screen, state, [move, close]))
-  spare_rows = screen.inner_rows() - page.height(contents + keys, columns)
+  (contents, hints) = (help.contents(columns), footer(screen, state, [move, close]))
+  spare_rows = screen.inner_rows() - page.height(contents + hints, columns)
   height: ui.Length = if spare_rows < 0 { :fill } else { :fit }
   gap = if spare_rows > 0 { 1 } else { 0 }
 
@@ -303,20 +281,18 @@ fn show_help(screen: Screen, edit state: App) {
       page.show(footer(screen, state, [move, ("↑↓ PgUp PgDn", "scroll"), close]))
     } else {
       page.show(contents)
-      page.show(keys)
+      page.show(hints)
     }
 
-    for key in [Key.escape, :char('?'), :char('q')] {
-      if ui.is_pressed(key) { state.dialog = none }
-    }
+    keys.in_help(edit state)
   })
 }
 
 fn show_store(screen: Screen, edit state: App) {
   ui.dialog("store", "The store", width: dialog_width, () => {
-    keys = footer(screen, state, [("1 to 4", "buy"), ("Esc", "back to camp")])
-    store.show(edit state, screen.inner_columns(), screen.inner_rows(), keys)
-    if ui.is_pressed(:escape) { state.dialog = none }
+    hints = footer(screen, state, [("1 to 4", "buy"), ("Esc", "back to camp")])
+    store.show(state, screen.inner_columns(), screen.inner_rows(), hints)
+    keys.in_store(edit state)
   })
 }
 
@@ -324,7 +300,6 @@ fn ask(screen: Screen, edit state: App, question: Str, consequence: Str) {
   ui.dialog("question", question, width: dialog_width, gap: 1, () => {
     ui.text(consequence)
     page.show(footer(screen, state, [("y", "yes"), ("n", "no")]))
-    if ui.is_pressed(:char('y')) { state.confirm() }
-    if ui.is_pressed(:char('n')) or ui.is_pressed(:escape) { state.dialog = none }
+    keys.in_question(edit state)
   })
 }
