@@ -50,7 +50,7 @@ fn best_listing(columns: Size, rows: Int) -> Page {
 
 fn listing(place: Uses) -> Page {
   heading = line("Key", "Item", "Price", "Pack holds", if place is :beside { "Use" } else { "" })
-  var goods: Page = [paragraph(heading, Style { dim: true })]
+  var goods: Page = [paragraph(heading, page.muted)]
   for tool in Tool.all {
     item = tool.counted(tool.per_purchase)
     purpose = if place is :beside { use_of(tool) } else { "" }

@@ -311,6 +311,11 @@ test "a small screen follows the miner" {
   expect type_keys(edit state, enter + "d".repeat(18), (30, 10)).contains("@ ∞")
 }
 
+test "on a screen with too few rows, the message is the last to be cut" {
+  var state = App.new(Game.new(14))
+  check_sentences(type_keys(edit state, "", (46, 5)), [state.message])
+}
+
 test "a screen of any size can be drawn" (columns: u8, rows: u8) {
   var state = App.new(Game.new(1))
   _ = type_keys(edit state, enter + "g", (Int(columns), Int(rows)))
