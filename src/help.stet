@@ -1,6 +1,11 @@
-// The page that explains how to play.
+// The dialog that explains how to play.
+import extra/term_ui as ui
 import extra/tui { Run, Style }
+import ./app { App }
+import ./dialog_box { footer }
 import ./ground
+import ./keys
+import ./layout { Screen }
 import ./map
 import ./page { Page }
 
@@ -33,7 +38,34 @@ const rules = [
 const max_legend_columns = 3
 const legend_gap = 2
 
-pub fn contents(columns: Size) -> Page {
+// If the help doesn't fit, it scrolls, and its keys stay in sight.
+pub fn show(screen: Screen, edit state: App) {
+  columns = screen.columns_in_dialog()
+  move = ("←↑↓→, wasd or hjkl", "move")
+  close = ("Esc", "back to the game")
+  (whole, hints) = (contents(columns), footer(screen, state, [move, close]))
+  spare_rows = screen.rows_in_dialog() - page.height(whole + hints, columns)
+  height: ui.Length = if spare_rows < 0 { :fill } else { :fit }
+  gap = if spare_rows > 0 { 1 } else { 0 }
+
+  ui.dialog("help", "How to play", width: dialog_box.width, height: height, gap: gap, () => {
+    if spare_rows < 0 {
+      // The scroll bar takes some of the dialog's width, so this asks how much is left.
+      ui.scroll(
+        "contents",
+        () => ui.with_size(height: :fit, (width, _) => page.show(contents(width))),
+      )
+      page.show(footer(screen, state, [move, ("↑↓ PgUp PgDn", "scroll"), close]))
+    } else {
+      page.show(whole)
+      page.show(hints)
+    }
+
+    keys.in_help(edit state)
+  })
+}
+
+fn contents(columns: Size) -> Page {
   topics: Page = rules.map(((topic, rule)) => {
     [Run { text: "{topic}. ", style: Style { bold: true } }, Run { text: rule }]
   })

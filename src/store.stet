@@ -1,10 +1,12 @@
-// The page that sells gear at camp.
+// The dialog that sells gear at camp.
 import extra/term_ui as ui
 import extra/tui { Style }
 import ./app { App }
+import ./dialog_box
 import ./gear { Pack, Tool }
 import ./ground
 import ./keys { key_to_buy }
+import ./layout { Screen }
 import ./page { Page, paragraph }
 
 table use_of(tool: Tool) -> Text {
@@ -20,13 +22,23 @@ pub fn describe(pack: Pack) -> Text {
   "Pack: {held.map(tool => tool.counted(pack.count(tool))).join(", ")}"
 }
 
-pub fn show(state: App, columns: Size, rows: Int, footer: Page) {
+pub fn show(screen: Screen, edit state: App) {
+  ui.dialog("store", "The store", width: dialog_box.width, () => {
+    show_contents(screen, state)
+    keys.in_store(edit state)
+  })
+}
+
+// If the rows are short, the gaps go, and then what each item is for.
+fn show_contents(screen: Screen, state: App) {
+  columns = screen.columns_in_dialog()
   holdings: Page = [
     paragraph("Purse {state.game.purse()}", Style { bold: true }),
     paragraph(describe(state.game.pack)),
   ]
   reply: Page = [paragraph(state.receipt)]
-  room = rows - page.height(holdings + reply + footer, columns)
+  footer = dialog_box.footer(screen, state, [("1 to 4", "buy"), ("Esc", "back to camp")])
+  room = screen.rows_in_dialog() - page.height(holdings + reply + footer, columns)
   goods = best_listing(columns, room)
 
   sections = [holdings, goods, reply, footer]
