@@ -11,7 +11,7 @@ import ./lamp { Seen }
 import ./routes
 import ./rules
 import ./season { Stage }
-import ./veins { Veins }
+import ./veins { NewClamp, Veins }
 
 pub const swings_per_trip = 20
 pub const props_per_trip = 3
@@ -90,7 +90,7 @@ spec fn is_no_worse_than_waiting(before: Game, after: Game) -> Bool {
     )
 }
 
-pub type Action = enter(Spot) | step(Direction) | wait | prop | pinch | pinch_with_iron | give_up
+pub type Action = enter(Spot) | step(Direction) | wait | prop | clamp(NewClamp) | give_up
 
 // The three that end a trip say what its sack was worth.
 pub type Outcome = carried_on | found(Amber) | came_home(Size) | caught(Size) | gave_up(Size)
@@ -305,14 +305,12 @@ pub fn Game.act(edit self, action: Action) -> Outcome {
   }
 
   // Without a prop or a clamp, nobody outstays a count.
-  claim if succeeds
-      and action is not :prop | :pinch | :pinch_with_iron
-      and rules.is_too_late(old self, action) {
+  claim if succeeds and action is not :prop | :clamp(_) and rules.is_too_late(old self, action) {
     result is :caught(_)
   }
 
   // A clamp saves the miner if, and only if, it slows their walls enough.
-  claim if succeeds and rules.clamp_set_by(action) is some(clamp) {
+  claim if succeeds and action is :clamp(clamp) {
     rules.is_clamp_too_late(old self, clamp) == (result is :caught(_))
   }
 
@@ -329,8 +327,7 @@ pub fn Game.act(edit self, action: Action) -> Outcome {
     :step(direction) => @step(direction)
     :wait => @pass_turn()
     :prop => @prop()
-    :pinch => @pinch(is_iron: false)
-    :pinch_with_iron => @pinch(is_iron: true)
+    :clamp(clamp) => @clamp(clamp)
     :give_up => :gave_up(@end_trip(walks_out: false))
   }
 }
@@ -414,24 +411,27 @@ fn Game.prop(edit self) -> Outcome {
   @pass_turn()
 }
 
-fn Game.pinch(edit self, is_iron: Bool) -> Outcome {
+// The tool that a clamp uses up, and what the miner is told if they have none.
+table tool_for(clamp: NewClamp) -> (Tool, Refusal) {
+  :iron => (:iron, :no_iron)
+  else  => (:clamp, :no_clamps)
+}
+
+fn Game.clamp(edit self, clamp: NewClamp) -> Outcome {
   claim if succeeds { is_no_worse_than_waiting(old self, self) }
-  claim if succeeds and result is :caught(_) { rules.is_too_late(old self, :pinch) }
+  claim if succeeds and result is :caught(_) { rules.is_too_late(old self, :clamp(clamp)) }
   claim if succeeds {
-    rules.is_clamp_too_late(old self, if is_iron { :iron } else { :plain })
-      == (result is :caught(_))
+    rules.is_clamp_too_late(old self, clamp) == (result is :caught(_))
   }
 
   trip = @current_trip()
   if @veins.index_at(trip.at) is none { fail Refusal.no_vein }
   if not @veins.working()[trip.at] { fail Refusal.vein_is_dry }
-  tool: Tool = if is_iron { :iron } else { :clamp }
-  if @tools_left(tool) == 0 {
-    fail if is_iron { Refusal.no_iron } else { Refusal.no_clamps }
-  }
+  (tool, none_left) = tool_for(clamp)
+  if @tools_left(tool) == 0 { fail none_left }
 
   @trip = trip.after_using(tool, edit @pack)
-  @veins.pinch(trip.at, if is_iron { :iron } else { :plain })
+  @veins.set_clamp(trip.at, clamp)
   proof delay.lags_a_turn_later(@terrain, @veins, old @terrain, old @veins)
   @pass_turn()
 }

@@ -8,8 +8,8 @@ table action_for(key: Char) -> Action {
   '<'  => :step(:left)
   '>'  => :step(:right)
   'p'  => :prop
-  'c'  => :pinch
-  'i'  => :pinch_with_iron
+  'c'  => :clamp(:plain)
+  'i'  => :clamp(:iron)
   'g'  => :give_up
   else => :wait
 }
@@ -101,7 +101,7 @@ test "a pick lasts twenty swings, and a miner who's stuck can give up" {
 test "the miner has to be in the right place to act" {
   var game = game_on(" ..H")
   expect game.act(
-    each(Action.wait, :prop, :pinch, :pinch_with_iron, :give_up, :step(:left))
+    each(Action.wait, :prop, :clamp(:plain), :clamp(:iron), :give_up, :step(:left))
   ) fails Refusal.at_camp
   _ = game.play("")
   expect game.act(:enter(1)) fails Refusal.underground
@@ -133,7 +133,7 @@ test "a prop adds twelve turns to the miner's cell and those next to it" {
   expect game.counts() == [4, 17, 18, 19]
 }
 
-test "a pinch dries the tunnel beside the vein beyond it, but only until the trip ends" {
+test "a clamp dries the tunnel beside the vein beyond it, but only until the trip ends" {
   picture = " ...#\n#===H"
   var game = game_on(picture)
   _ = game.play(">>v")
@@ -430,8 +430,8 @@ fn Ledger.act(edit self, edit game: Game, action: Action) {
 
   if game.trip is some(trip) and before.terrain[trip.at] is not :open(_) { @tools[0] -= 1 }
   if action is :prop { @tools[1] -= 1 }
-  if action is :pinch { @tools[2] -= 1 }
-  if action is :pinch_with_iron {
+  if action is :clamp(:plain) { @tools[2] -= 1 }
+  if action is :clamp(:iron) {
     @tools[3] -= 1
     @irons.push((before.trip?.at else panic("it was set on a trip"), @nights))
   }
@@ -468,7 +468,7 @@ fn random_trip(edit ledger: Ledger, edit game: Game, edit rng: random.Rng) {
     from = game.trip?.at else return
     (there, back) = [(Direction.down, Direction.up), (:left, :right), (:right, :left)][rng.below(3)]
     if grid.beside(from, there) is some(to) and game.terrain[to] is :sky { continue }
-    tools = [Action.prop, :pinch, :pinch_with_iron]
+    tools = [Action.prop, :clamp(:plain), :clamp(:iron)]
     ledger.act(edit game, tools.get(rng.below(10)) else :step(there))
     ledger.check(game)
     if game.trip?.at != from { trail.push(back) }

@@ -45,8 +45,8 @@ fn at_camp(edit state: App) {
 fn underground(edit state: App) {
   if ui.is_pressed(:char('.')) { state.act(:wait) }
   if ui.is_pressed(:char('p')) { state.act(:prop) }
-  if ui.is_pressed(:char('c')) { state.act(:pinch) }
-  if ui.is_pressed(:char('i')) { state.act(:pinch_with_iron) }
+  if ui.is_pressed(:char('c')) { state.act(:clamp(:plain)) }
+  if ui.is_pressed(:char('i')) { state.act(:clamp(:iron)) }
   if ui.is_pressed(:char('g')) { state.dialog = :give_up }
 }
 

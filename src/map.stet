@@ -166,7 +166,7 @@ fn Scene.tile_at(self, spot: Spot) -> Run {
 
 fn Scene.has_vein(self, spot: Spot) -> Bool { @veins.index_at(spot) is not none }
 
-// A vein that's been pinched off is thin and gray.
+// A vein that a clamp has dried is thin and gray.
 fn Scene.vein_tile(self, spot: Spot, background: Color) -> Run {
   glyphs = vein_at(@veins, spot)
   if @is_working[spot] { return tile(glyphs, sap_red, background) }

@@ -9,7 +9,13 @@ import ./helpers/sketch { game_on }
 
 test "a count is drawn whole, whatever else is in its cell" {
   var current = game_on(" =====H")
-  for action in [game.Action.enter(1), :step(:right), :pinch, :step(:right), :step(:right)] {
+  for action in [
+    game.Action.enter(1),
+    :step(:right),
+    :clamp(:plain),
+    :step(:right),
+    :step(:right),
+  ] {
     _ = current.act(action)
   }
 
@@ -95,7 +101,7 @@ test "a small screen shows the miner, and never a part of a cell" {
 test "a vein looks dry beyond a clamp, and nowhere else" {
   (terrain, whole) = generate.mountain(1)
   var veins = copy whole
-  veins.pinch(whole.segments[each(1, 10, 25)].spot)
+  veins.set_clamp(whole.segments[each(1, 10, 25)].spot)
   scene = Scene.new(App.new(Game.on(terrain, veins)))
   is_working = veins.working()
   for segment in veins.segments[1..] {
@@ -117,7 +123,7 @@ test "without color, a 64 and the 102 beside it don't read as 64102" {
     _ = current.act(:step(direction))
   }
 
-  _ = current.act(:pinch)
+  _ = current.act(:clamp(:plain))
   scene = Scene.new(App.new(current))
   spot = grid.spot_at(13, 3)
   expect scene.countdowns[spot..][..2] == [64, 102]
@@ -192,6 +198,6 @@ test "the ground beside a vein keeps its tint when the vein is dug out, and lose
 
   wall = grid.spot_at(2, 1)
   expect Scene.new(App.new(current)).tile_at(wall).style.background == earth(1)
-  _ = current.act(:pinch)
+  _ = current.act(:clamp(:plain))
   expect Scene.new(App.new(current)).tile_at(wall).style.background == earth(sap.dry)
 }

@@ -50,7 +50,7 @@ fn random_action(current: Game, edit rng: random.Rng) -> Action {
   is_out = grid.beside(trip.at, direction) is some(next) and current.terrain[next] is :sky
   match rng.below(20) {
     0 => :prop
-    1 | 2 => if current.pack.irons > 0 { :pinch_with_iron } else { :pinch }
+    1 | 2 => if current.pack.irons > 0 { :clamp(:iron) } else { :clamp(:plain) }
     else => if is_out { :wait } else { :step(direction) }
   }
 }

@@ -14,7 +14,7 @@ fn random_move(state: App, edit rng: random.Rng) -> (Text, Action) {
   match rng.below(20) {
     0 => ("gy", :give_up)
     1 => ("p", :prop)
-    2..=4 => ("c", :pinch)
+    2..=4 => ("c", :clamp(:plain))
     5..=6 => (".", :wait)
     7..=8 => ("w", :step(:up))
     9..=11 => ("a", :step(:left))

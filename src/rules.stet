@@ -14,7 +14,7 @@ pub spec fn destination(game: Game, action: Action) -> Spot? {
   match action {
     :enter(way) => way
     :step(direction) => grid.beside(try game.trip?.at, direction)
-    :wait | :prop | :pinch | :pinch_with_iron => game.trip?.at
+    :wait | :prop | :clamp(_) => game.trip?.at
     :give_up => none
   }
 }
@@ -22,14 +22,6 @@ pub spec fn destination(game: Game, action: Action) -> Spot? {
 // Whether the count in the cell that the miner means to be in is down to 1.
 pub spec fn is_too_late(game: Game, action: Action) -> Bool {
   destination(game, action) is some(to) and forecast.is_last_turn(game.terrain, game.veins, to)
-}
-
-pub spec fn clamp_set_by(action: Action) -> Clamp? {
-  match action {
-    :pinch => :plain
-    :pinch_with_iron => :iron
-    else => none
-  }
 }
 
 // Whether the miner's cell would close this turn even with this clamp on it.
@@ -56,8 +48,8 @@ pub spec fn is_allowed(game: Game, action: Action) -> Bool {
       :stone | :heart | :scar => false
     }
     :prop => trip.props > 0 or game.pack.props > 0
-    :pinch => (trip.clamps > 0 or game.pack.clamps > 0) and game.veins.works_at(trip.at)
-    :pinch_with_iron => game.pack.irons > 0 and game.veins.works_at(trip.at)
+    :clamp(:iron) => game.pack.irons > 0 and game.veins.works_at(trip.at)
+    :clamp(_) => (trip.clamps > 0 or game.pack.clamps > 0) and game.veins.works_at(trip.at)
     :wait | :give_up => true
   }
 }
@@ -73,7 +65,7 @@ pub spec fn is_one_turn(before: Game, action: Action, after: Game) -> Bool {
   after.trip is some(trip)
     and destination(before, action) == trip.at
     and after.terrain == healing.knit(worked(before.terrain, action, trip.at), after.veins)
-    and if clamp_set_by(action) is some(clamp) {
+    and if action is :clamp(clamp) {
       after.veins.adds_clamp(before.veins, trip.at, clamp)
     } else {
       after.veins == before.veins
@@ -87,7 +79,7 @@ pub spec fn is_nightfall(before: Game, action: Action, night: Veins) -> Bool {
   night.segments.size == before.veins.segments.size
     and every index, segment in before.veins.segments {
       is_just_set =
-        action is :pinch_with_iron and before.trip?.at == segment.spot and segment.clamp is none
+        action is :clamp(:iron) and before.trip?.at == segment.spot and segment.clamp is none
       night.segments[index] == Segment {
         ..segment,
         clamp: if segment.clamp == :iron or is_just_set { :worn_iron } else { none },
@@ -109,8 +101,12 @@ pub spec fn is_paid_for(before: Game, action: Action, after: Trip, pack: Pack) -
   trip_of(before, action) is some(trip)
     and is_drawn((trip.swings, packed.swings), cell is not :open(_), (after.swings, pack.swings))
     and is_drawn((trip.props, packed.props), action is :prop, (after.props, pack.props))
-    and is_drawn((trip.clamps, packed.clamps), action is :pinch, (after.clamps, pack.clamps))
-    and pack.irons == packed.irons - (if action is :pinch_with_iron { 1 } else { 0 })
+    and is_drawn(
+      (trip.clamps, packed.clamps),
+      action is :clamp(:plain),
+      (after.clamps, pack.clamps),
+    )
+    and pack.irons == packed.irons - (if action is :clamp(:iron) { 1 } else { 0 })
     and after.sack == trip.sack + cell.worth()
 }
 

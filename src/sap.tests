@@ -36,7 +36,7 @@ test "sap doesn't cross any other open cell, or stone, from a vein that's been d
 
 test "a clamped cell and the open vein beyond it feed nothing" {
   var veins = sketch.veins_of("H=====")
-  veins.pinch(2)
+  veins.set_clamp(2)
   expect distances_on("Hooooo.\n#.#.#.#", veins) == "0------\n-1-----"
   expect distances_on("Hooooo.\n##.####", veins) == "0------\n-------"
 }

@@ -7,6 +7,9 @@ import ./grid { Spot, spot_count }
 // An iron clamp is worn once it has held through its night.
 pub type Clamp = plain | iron | worn_iron
 
+// The clamps that a miner can set.
+pub type NewClamp = Clamp where it is not :worn_iron
+
 // One cell of a vein. Its sap comes from the segment at the index `feeder`.
 pub data Segment { spot: Spot, feeder: Size, clamp: Clamp? = none }
 
@@ -21,7 +24,7 @@ pub Segment is Bytes {
   }
 }
 
-// This is how a segment was saved before there were iron clamps.
+// This is how a segment was saved before there were iron clamps, so its names have to stay.
 data SegmentV1 { spot: Spot, feeder: Size, is_pinched: Bool = false }
 pub SegmentV1 is Bytes
 
@@ -61,7 +64,7 @@ pub fn Veins.joins(self, one: Spot, other: Spot) -> Bool {
   })
 }
 
-// Whether the segment at this index has an unpinched path to the heart.
+// Whether the segment at this index has a path to the heart with no clamp on it.
 spec fn flows(segments: [Segment], index: Int) -> Bool {
   decreases max(index, 0)
 
@@ -127,7 +130,7 @@ pub fn Veins.working(self) -> List<Bool> {
 pub fn Veins.clamp_at(self, spot: Spot) -> Clamp? { @segments[try @index_at(spot)].clamp }
 
 // Stops the sap at this spot, and in every branch beyond it.
-pub fn Veins.pinch(edit self, spot: Spot, clamp: Clamp = :plain) {
+pub fn Veins.set_clamp(edit self, spot: Spot, clamp: Clamp = :plain) {
   claim @adds_clamp(old self, spot, clamp)
   claim not @works_at(spot)
   claim every other in 0..spot_count {

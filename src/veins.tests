@@ -5,16 +5,16 @@ fn working_spots(veins: Veins) -> List<Spot> {
   grid.spots_where(spot => is_working[spot])
 }
 
-test "a pinch stops every branch beyond it, and no other, until it's released" {
+test "a clamp stops every branch beyond it, and no other, until it's released" {
   whole = sketch.veins_of("=H===\n#.#=#")
   var veins = copy whole
-  veins.pinch(2)
+  veins.set_clamp(2)
   expect working_spots(veins) == [0, 1]
   veins.release()
   expect veins == whole and working_spots(veins) == [0, 1, 2, 3, 4, grid.spot_at(3, 1)]
 }
 
-test "a pinch leaves the vein working on the heart's side, whichever side that is" {
+test "a clamp leaves the vein working on the heart's side, whichever side that is" {
   cross = "##=##\n##=##\n==H==\n##=##\n##=##"
   whole = working_spots(sketch.veins_of(cross))
   heart = grid.spot_at(2, 2)
@@ -23,16 +23,16 @@ test "a pinch leaves the vein working on the heart's side, whichever side that i
   tip = grid.beside(inner, direction) else panic("each arm has two cells")
 
   var veins = sketch.veins_of(cross)
-  veins.pinch(tip)
+  veins.set_clamp(tip)
   expect working_spots(veins) == whole.filter(spot => spot != tip)
-  veins.pinch(inner)
+  veins.set_clamp(inner)
   expect working_spots(veins) == whole.filter(spot => spot != tip and spot != inner)
 }
 
-test "a pinch spares another branch that runs alongside" {
+test "a clamp spares another branch that runs alongside" {
   var veins = sketch.veins_of("H==")
   for column in 0..3 { _ = veins.grow(grid.spot_at(column, 1)) }
-  veins.pinch(grid.spot_at(1, 1))
+  veins.set_clamp(grid.spot_at(1, 1))
   expect working_spots(veins) == [0, 1, 2, grid.spot_at(0, 1), grid.spot_at(2, 1)]
 }
 

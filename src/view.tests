@@ -21,7 +21,7 @@ test "amber goes into the sack, and then to camp" {
   expect type_keys(edit state, "aa").contains("Purse 3   Haul 3")
 }
 
-test "props and clamps show in their cells, and a pinched vein looks different" {
+test "props and clamps show in their cells, and a clamped vein looks different" {
   var state = app_on("###=##\n###=##\n ..==H")
   expect type_keys(edit state, enter + "dd").contains("┃")
   screen = type_keys(edit state, "cap")
