@@ -37,17 +37,17 @@ pub type Game {
   pub readonly seen: Seen,
   pub readonly trip: Trip? = none,  // none while the miner is at camp
   pub readonly trips_begun: Size = 0,
-  pub readonly banked: Size = 0,  // the haul: the worth of this mountain's amber that reached camp
+  pub readonly haul: Size = 0,    // the worth of this mountain's amber that reached camp
   pub readonly lost: Size = 0,    // and of the amber in sacks that never did
-  pub readonly record: Size = 0,  // the most that was banked from any earlier mountain
+  pub readonly record: Size = 0,  // the best haul from any earlier mountain
   pub readonly stage: Stage = 1,
-  pub readonly earlier_hauls: Size = 0,  // all that was banked from this season's other mountains
+  pub readonly earlier_hauls: Size = 0,  // the hauls from this season's other mountains
   pub readonly spent: Size = 0,          // all that the store has been paid this season
   pub readonly pack: Pack = Pack {},
   pub readonly best_season: Size? = none,
 }
   // The purse is never overdrawn.
-  claim @spent <= @earlier_hauls + @banked
+  claim @spent <= @earlier_hauls + @haul
   // The pack is never worth more than the store has been paid. Five swings cost 2.
   claim 2 * @pack.swings + 5 * (@pack.props + 3 * @pack.clamps + 6 * @pack.irons) <= 5 * @spent
   // Only the store takes from the purse.
@@ -73,10 +73,13 @@ pub type Game {
     }
   }
 
-pub Game is Bytes { is_saved = true }
+pub Game is Bytes {
+  is_saved = true
+  haul as "banked"  // its name when it was first saved
+}
 
 spec fn all_amber(game: Game) -> Int {
-  ground.buried_worth(game.terrain) + (game.trip?.sack else 0) + game.banked + game.lost
+  ground.buried_worth(game.terrain) + (game.trip?.sack else 0) + game.haul + game.lost
 }
 
 // For as long as the trip goes on, the mountain heals no sooner than if the miner had waited.
@@ -132,7 +135,7 @@ pub fn Game.on(take terrain: Terrain, take veins: Veins, seed: u32 = 0) -> Game 
 pub fn Game.purse(self) -> Size {
   claim result == rules.brought_home(self) - @spent
 
-  @earlier_hauls + @banked - @spent
+  @earlier_hauls + @haul - @spent
 }
 
 // This takes no turn.
@@ -154,7 +157,7 @@ pub fn Game.is_last_mountain(self) -> Bool { @stage == season.mountain_count }
 
 // Returns a game on a mountain that has never been dug. After the last, it starts a new season.
 pub fn Game.next_mountain(self) -> Game {
-  claim result.trip is none and result.banked == 0 and result.record == max(@record, @banked)
+  claim result.trip is none and result.haul == 0 and result.record == max(@record, @haul)
 
   // The purse and the pack come along, until the fifth mountain's purse is scored.
   claim if @stage < 5 {
@@ -168,7 +171,7 @@ pub fn Game.next_mountain(self) -> Game {
       and best == max(@best_season else 0, rules.brought_home(self) - @spent)
   }
 
-  (seed, record) = (@seed +% 1, max(@record, @banked))
+  (seed, record) = (@seed +% 1, max(@record, @haul))
   if @is_last_mountain() {
     return Game { ..Game.new(seed), record, best_season: max(@best_season else 0, @purse()) }
   }
@@ -176,7 +179,7 @@ pub fn Game.next_mountain(self) -> Game {
   Game {
     ..Game.new(seed, @stage + 1),
     record,
-    earlier_hauls: @earlier_hauls + @banked,
+    earlier_hauls: @earlier_hauls + @haul,
     spent: @spent,
     pack: @pack,
     best_season: @best_season,
@@ -220,12 +223,12 @@ pub fn Game.amber_in_reach(self) -> Int {
 }
 
 // Whether the mountain has nothing more to give.
-pub fn Game.is_spent(self) -> Bool { @trip is none and @amber_in_reach() == 0 }
+pub fn Game.is_finished(self) -> Bool { @trip is none and @amber_in_reach() == 0 }
 
 // Judges the haul by its share of all the amber that the mountain had.
 pub fn Game.verdict(self) -> Verdict {
   missed = @lost + @terrain.sum(cell => cell.worth())
-  match 100 * @banked / max(@banked + missed, 1) {
+  match 100 * @haul / max(@haul + missed, 1) {
     0..=24 => :slight
     25..=49 => :honest
     50..=74 => :masterly
@@ -242,9 +245,9 @@ pub fn Game.act(edit self, action: Action) -> Outcome {
 
   // Amber reaches camp when the miner walks out with it, and in no other way.
   claim if succeeds and result is :came_home(sack) {
-    sack == old @trip?.sack and @banked == old @banked + sack
+    sack == old @trip?.sack and @haul == old @haul + sack
   } else {
-    @banked == old @banked
+    @haul == old @haul
   }
 
   // A sack is lost if the miner is caught or gives up, and in no other way.
@@ -450,7 +453,7 @@ fn Game.pass_turn(edit self) -> Outcome {
 fn Game.end_trip(edit self, walks_out: Bool) -> Size {
   sack = @current_trip().sack
   if walks_out {
-    @banked += sack
+    @haul += sack
   } else {
     @lost += sack
     @pack = Pack {}

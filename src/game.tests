@@ -110,14 +110,14 @@ test "the miner has to be in the right place to act" {
 test "amber counts once it's carried out" {
   var game = game_on(" .**.H")
   expect game.play(">") is :found(:nugget) and game.play(">") is :found(:nugget)
-  expect game.banked == 0
-  expect game.play("<<<") is :came_home(6) and game.banked == 6 and game.lost == 0
+  expect game.haul == 0
+  expect game.play("<<<") is :came_home(6) and game.haul == 6 and game.lost == 0
 }
 
 test "a sack is lost if the miner is caught or gives up" {
   var game = game_on(" .*H")
   expect game.play(each(">.........", ">g")) is :caught(3) | :gave_up(3)
-  expect game.banked == 0 and game.lost == 3
+  expect game.haul == 0 and game.lost == 3
 }
 
 fn Game.counts(self) -> List<Size?> {
@@ -168,11 +168,11 @@ test "there are three props and two clamps for each trip" {
   expect game.play("p") fails Refusal.no_props
 }
 
-test "a mountain is spent once scars wall off the last of its amber" {
+test "a mountain is finished once scars wall off the last of its amber" {
   var game = game_on(" .*.*H")
   expect game.amber_in_reach() == 6
   expect game.play("><<") is :came_home(3)
-  expect game.amber_in_reach() == 0 and game.is_spent()
+  expect game.amber_in_reach() == 0 and game.is_finished()
 }
 
 test "each quarter of the amber earns a better verdict, and what's buried or lost counts against it" {
@@ -186,7 +186,7 @@ test "each quarter of the amber earns a better verdict, and what's buried or los
     (75, :legendary),
     (97, :legendary),
   )
-  expect Game { ..game_on(" *H"), banked: percent, lost: 97 - percent }.verdict() == expected
+  expect Game { ..game_on(" *H"), haul: percent, lost: 97 - percent }.verdict() == expected
 }
 
 test "a mountain that never had amber barely felt you" {
@@ -201,7 +201,7 @@ test "the next mountain is fresh, and the best haul is remembered" {
   var game = game_on(" .*.H")
   _ = game.play("><<")
   next = game.next_mountain()
-  expect next.terrain == Game.new(1, 2).terrain and next.banked == 0 and next.trips_begun == 0
+  expect next.terrain == Game.new(1, 2).terrain and next.haul == 0 and next.trips_begun == 0
   expect next.record == 3 and next.next_mountain().record == 3
 }
 
@@ -220,9 +220,9 @@ test "the fifth mountain's haul counts toward the score and the record" {
   expect game.next_mountain() == Game { ..Game.new(1), record: 3, best_season: expected }
 }
 
-test "a mountain isn't spent while its last amber is in the sack" {
+test "a mountain isn't finished while its last amber is in the sack" {
   var game = game_on(" .*H")
-  expect game.play(">") is :found(:nugget) and game.amber_in_reach() == 0 and not game.is_spent()
+  expect game.play(">") is :found(:nugget) and game.amber_in_reach() == 0 and not game.is_finished()
 }
 
 test "a chip is worth 1, a nugget 3, a lump 6 and a heartstone 15" {
@@ -300,9 +300,9 @@ test "being caught or giving up loses the pack, but not the purse" {
 
 test "the swings that are still in the pack bring more amber into reach" {
   var game = Game { ..game_on(" {".".repeat(20)}*..*\n\nH"), earlier_hauls: 2 }
-  expect game.is_spent()
+  expect game.is_finished()
   game.buy(:swing)
-  expect game.amber_in_reach() == 6 and not game.is_spent()
+  expect game.amber_in_reach() == 6 and not game.is_finished()
 }
 
 test "swings that have been used no longer count toward what's in reach" {
@@ -446,7 +446,7 @@ fn Ledger.act(edit self, edit game: Game, action: Action) {
 }
 
 fn Ledger.check(self, game: Game) {
-  expect game.purse() == @purse and game.banked == @haul
+  expect game.purse() == @purse and game.haul == @haul
   expect Tool.all.map(tool => Int(game.pack.count(tool))) == @pack
   irons = @irons.filter(((_, nights)) => @nights - nights <= 1).map(((spot, _)) => spot).sorted()
   expect grid.spots_where(spot => game.veins.clamp_at(spot) is some(:iron | :worn_iron)) == irons

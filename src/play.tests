@@ -153,8 +153,8 @@ test "each count on the screen falls by one a turn, and its cell closes after 1"
 // Compares all that a trip can change, except what the lamp has lit.
 fn expect_same_but_for_lamp(one: Game, other: Game) {
   expect one.terrain == other.terrain and one.veins == other.veins and one.trip == other.trip
-  expect (one.banked, one.lost, one.purse(), one.pack, one.trips_begun)
-    == (other.banked, other.lost, other.purse(), other.pack, other.trips_begun)
+  expect (one.haul, one.lost, one.purse(), one.pack, one.trips_begun)
+    == (other.haul, other.lost, other.purse(), other.pack, other.trips_begun)
 }
 
 fn count_scars(current: Game) -> Int { current.terrain.count(cell => cell is :scar) }

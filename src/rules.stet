@@ -116,8 +116,8 @@ pub spec fn is_same_trip(earlier: Game, later: Game) -> Bool {
     and later.trip is some(trip)
     and ground.buried_worth(earlier.terrain) + was.sack
       == ground.buried_worth(later.terrain) + trip.sack
-    and (earlier.seed, earlier.trips_begun, earlier.banked, earlier.lost, earlier.record)
-      == (later.seed, later.trips_begun, later.banked, later.lost, later.record)
+    and (earlier.seed, earlier.trips_begun, earlier.haul, earlier.lost, earlier.record)
+      == (later.seed, later.trips_begun, later.haul, later.lost, later.record)
     and (earlier.stage, earlier.earlier_hauls, earlier.spent, earlier.best_season)
       == (later.stage, later.earlier_hauls, later.spent, later.best_season)
 }
@@ -135,7 +135,7 @@ pub spec fn is_no_richer(earlier: Game, after: Game) -> Bool {
   earlier.trip is some(was)
     and after.trip is some(trip)
     and trip.sack <= was.sack
-    and after.banked <= earlier.banked
+    and after.haul <= earlier.haul
     and brought_home(after) - after.spent <= brought_home(earlier) - earlier.spent
     and trip.swings <= was.swings
     and trip.props <= was.props
@@ -144,7 +144,7 @@ pub spec fn is_no_richer(earlier: Game, after: Game) -> Bool {
 }
 
 // The worth of all the amber that has reached camp this season.
-pub spec fn brought_home(game: Game) -> Int { game.earlier_hauls + game.banked }
+pub spec fn brought_home(game: Game) -> Int { game.earlier_hauls + game.haul }
 
 spec fn price(tool: Tool) -> Int {
   match tool {

@@ -72,7 +72,7 @@ test "one wrong bit in a save doesn't put amber in the camp" {
   for at in 0..contents.size {
     contents[at] ^= 16
     found = read_from(contents) catch Unreadable(_) { none }
-    expect (found?.banked else 0) == 0
+    expect (found?.haul else 0) == 0
     contents[at] ^= 16
   }
 }

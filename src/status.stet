@@ -21,7 +21,7 @@ pub fn show_title(screen: Screen, current: Game) {
     }
 
     ui.label("Purse {current.purse()}")
-    ui.label("Haul {current.banked}")
+    ui.label("Haul {current.haul}")
     ui.label("In reach {current.amber_in_reach()}")
     ui.label("Ways in {ground.ways_in(current.terrain).size}")
   })
@@ -90,13 +90,13 @@ fn best_season_label(current: Game) {
 }
 
 fn camp_prompt(current: Game, width: ui.Length = :fit) {
-  if not current.is_spent() {
+  if not current.is_finished() {
     return ui.label("At camp. Choose a way in for trip {current.trips_begun + 1}.", width: width)
   }
 
   trips = current.trips_begun.with_noun("trip", "trips")
   ui.text(
-    "No amber is in reach. {current.banked} in {trips}: {current.verdict().message}",
+    "No amber is in reach. {current.haul} in {trips}: {current.verdict().message}",
     style: heading,
     width: width,
   )

@@ -43,7 +43,7 @@ test "the lamp shows amber three steps away, and it stays on the map" {
   expect type_keys(edit state, "aa").contains("◆") and state.game.trip is none
 }
 
-test "a spent mountain gives its verdict, and a new one needs a yes" {
+test "a finished mountain gives its verdict, and a new one needs a yes" {
   var state = app_on(" .*.*H")
   expect type_keys(edit state, enter + "daa").contains("3 in 1 trip: a master's haul.")
   expect type_keys(edit state, enter + "adnn").contains("Ways in 0")

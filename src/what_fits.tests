@@ -119,7 +119,7 @@ fn check_screen(state: App, screen: Str) {
     }
   }
 
-  if current.is_spent() and (is_uncovered or screen.contains("legend.")) {
+  if current.is_finished() and (is_uncovered or screen.contains("legend.")) {
     check_sentences(screen, ["No amber is in reach. 200 in 99 trips: the stuff of legend."])
   }
 

@@ -15,7 +15,7 @@ data Veteran {
   seen: Seen,
   trip: Trip?,
   trips_begun: Size = 99,
-  banked: Size = 200,
+  banked: Size = 200,  // the haul, as a save names it
   record: Size = 210,
   earlier_hauls: Size = 820,
   spent: Size = 21,
