@@ -2,22 +2,23 @@
 import bytes
 import file_details
 import io
-import server/scenarios {
-  HostProcess, main_host, read_file_bytes, remove_file, start_command, write_file,
-}
+import server/scenarios { HostProcess, main_host, read_file_bytes, remove_file, write_file }
 import ./game { Game }
+import ./helpers/machine {
+  interrupt_anywhere, interrupt_at, max_operations, press, quit, saved_game, screen, start_window,
+}
 import ./helpers/mountain_14 { first_trip }
 import ./main
 import ./save
-import ./saving { interrupt, press, quit, screen, start_mountain }
 
 with scenarios
 
 const file = "saves/mountain.save"
 const warning = "Not saved: the save file has changed"
 
+// Waits for the first screen, by which time the game has been saved.
 fn open_window(folder: Str) -> HostProcess {
-  program = start_command("--save {folder} --seed 14", has_terminal: true)
+  program = start_window(14, folder)
   press(program, "", "Mountain")
   program
 }
@@ -187,7 +188,7 @@ fn Model.press(edit self, window: Window, keys: Str, before: List<u8>?) {
 }
 
 fn Model.start(edit self, window: Window, seed: u32, before: List<u8>?) {
-  program = start_command("--save {window.folder} --seed {seed}", has_terminal: true)
+  program = start_window(seed, window.folder)
   var current = seed
   if before is some(contents) {
     current = save.decode(contents)?.seed else {
@@ -243,11 +244,11 @@ test "whatever is done to the file, a window saves over only its own, and says i
 
 test "a file that's put back during a save is kept, unless it comes just before the rename" {
   var losses = 0
-  for operation in 1..=80 {
+  for operation in 1..=max_operations {
     scenarios.run(main.main, autostart: false, () => {
       program = open_window("saves")
-      has_arrived = interrupt(program, "\r", operation, () => write_file(file, earlier_builds_save))
-      if operation == 80 { expect not has_arrived }  // So no operation was left out.
+      has_arrived =
+        interrupt_at(operation, program, "\r", () => write_file(file, earlier_builds_save))
       if has_arrived and read_file_bytes(file) != earlier_builds_save { losses += 1 }
     })
   }
@@ -275,13 +276,11 @@ test "a copy of the folder that takes its place at any point in a save isn't wri
     before = read_file_bytes(file) else panic("the game is saved")
     write_file("copy/mountain.save", before)
 
-    operation = each(1..=80)
-    has_arrived = interrupt(program, "\r", operation, () => main_host().run_function(() => {
+    has_arrived = interrupt_anywhere(program, "\r", () => main_host().run_function(() => {
       io.rename("saves", "old")
       io.rename("copy", "saves")
     }))
 
-    if operation == 80 { expect not has_arrived }  // So no operation was left out.
     expect quit(program) == (if has_arrived { 1 } else { 0 })
     expect (read_file_bytes(file) == before) == has_arrived
   })
@@ -293,8 +292,7 @@ test "when two windows save one file at the same time, just one of them succeeds
     link_games_to_trial()
 
     // The second has read the file by the time that it tries to save a game of its own.
-    operation = each(1..=80)
-    has_run = interrupt(first, "\r", operation, () => main_host().run_function(() => {
+    _ = interrupt_anywhere(first, "\r", () => main_host().run_function(() => {
       with save.Held = save.Holder.new() {
         save.lock("games")
         _ = save.read("games")
@@ -303,10 +301,8 @@ test "when two windows save one file at the same time, just one of them succeeds
       }
     }))
 
-    if operation == 80 { expect not has_run }  // So no operation was left out.
     has_saved = read_file_bytes("second has saved") is not none
     expect quit(first) == (if has_saved { 1 } else { 0 })
-    contents = read_file_bytes(shared_file) else panic("there's no saved game")
-    expect save.decode(contents)?.seed == (if has_saved { 2 } else { 14 })
+    expect saved_game(shared_file).seed == (if has_saved { 2 } else { 14 })
   })
 }

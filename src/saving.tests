@@ -1,38 +1,24 @@
 // These tests run copies of the real program on a simulated machine, and then do their worst to it.
 import io
-import sim
-import extra/tui
-import server/scenarios { HostProcess, becomes_true, main_host, read_file_bytes, start_command }
+import server/scenarios { HostProcess, main_host, read_file_bytes }
 import ./game { Game }
+import ./helpers/machine { interrupt_anywhere, press, quit, saved_game, screen, start_window }
+import ./helpers/mountain_14 { first_trip }
 import ./main
 import ./save
 
 with scenarios
 
-pub fn screen(program: HostProcess) -> Text {
-  var pane = tui.Pane.new(80, 24, 0)
-  _ = pane.push(program.terminal_output().bytes)
-  pane.frame(0).text()
-}
-
-fn start_game() -> HostProcess { start_command("--save saves --seed 1", has_terminal: true) }
-
-// Types the keys, and waits for the screen to show the text.
-pub fn press(program: HostProcess, keys: Str, expected: Str) {
-  program.type_text(keys)
-  expect becomes_true(5s, () => screen(program).contains(expected))
-}
-
 test "whatever was on the screen outlasts a power cut" {
   scenarios.run(main.main, autostart: false, () => {
-    first = start_game()
+    first = start_window(1)
     press(first, "\rs", "Pick 18")
     press(first, "gy", "for trip 2")
     press(first, "\r", "Pick 19")
     main_host().power_loss()
     main_host().start()
 
-    second = start_game()
+    second = start_window(1)
     press(second, "", "Pick 19")
     expect screen(second) == screen(first)
   })
@@ -40,13 +26,13 @@ test "whatever was on the screen outlasts a power cut" {
 
 test "a purchase outlasts a kill with the store still open" {
   scenarios.run(main.main, autostart: false, () => {
-    first = start_mountain(14)
-    press(first, "\rsapassssssawwdwwwwddww", "Purse 15")
+    first = start_window(14)
+    press(first, first_trip, "Purse 15")
     press(first, "b122234", "You buy 1 iron clamp")
     first.signal(:kill)
     _ = first.wait_for_exit(5s)
 
-    second = start_mountain(14)
+    second = start_window(14)
     press(second, "", "Pack: 5 swings, 3 props, 1 clamp, 1 iron clamp")
     expect screen(second).contains("Purse 1   Haul 15")
   })
@@ -54,23 +40,23 @@ test "a purchase outlasts a kill with the store still open" {
 
 test "an iron clamp has just its one night, with a new run before and after it" {
   scenarios.run(main.main, autostart: false, () => {
-    first = start_mountain(14)
-    press(first, "\rsapassssssawwdwwwwddwwb122234", "You buy 1 iron clamp")
+    first = start_window(14)
+    press(first, first_trip + "b122234", "You buy 1 iron clamp")
     press(first, "\x1b", "At camp")
     expect quit(first) == 0
 
-    second = start_mountain(14)
+    second = start_window(14)
     press(second, "d\rsasaasi", "Iron 0")
     expect quit(second) == 0
 
-    third = start_mountain(14)
+    third = start_window(14)
     press(third, "wddwdww", "for trip 3")
     scenarios.wait(10s)  // The night is played out on the screen.
     shown = screen(third)
     morning = shown.lines()[..22].join("\n")
     expect morning.contains("╳Ø╳") and morning.contains("Ways in 8") and quit(third) == 0
 
-    fourth = start_mountain(14)
+    fourth = start_window(14)
     press(fourth, "", "Pack: 5 swings, 3 props, 1 clamp")
     expect screen(fourth).starts_with(morning)
     press(fourth, "d\r", "Way out: no hurry")
@@ -84,13 +70,13 @@ const slip = "\rsapassssssaa"
 
 test "taking back a turn outlasts a kill" {
   scenarios.run(main.main, autostart: false, () => {
-    first = start_mountain(14)
+    first = start_window(14)
     press(first, slip, "Pick 8")
     press(first, "u", "taken back")
     first.signal(:kill)
     _ = first.wait_for_exit(5s)
 
-    second = start_mountain(14)
+    second = start_window(14)
     press(second, "", "Pick 9")
     expect screen(second).contains("Sack 12") and screen(second).contains("1 turn to spare")
     expect screen(second).lines()[..22] == screen(first).lines()[..22]
@@ -99,12 +85,12 @@ test "taking back a turn outlasts a kill" {
 
 test "a turn from an earlier run can't be taken back" {
   scenarios.run(main.main, autostart: false, () => {
-    first = start_mountain(14)
+    first = start_window(14)
     press(first, slip, "Pick 8")
     expect quit(first) == 0
     before = saved_game()
 
-    second = start_mountain(14)
+    second = start_window(14)
     press(second, "u", "nothing to take back")
     expect screen(second).contains("Pick 8") and saved_game() == before
   })
@@ -112,21 +98,21 @@ test "a turn from an earlier run can't be taken back" {
 
 test "a second copy can't play the same mountain until the first has gone" {
   scenarios.run(main.main, autostart: false, () => {
-    first = start_game()
+    first = start_window(1)
     press(first, "\r", "Pick 19")
-    second = start_game()
+    second = start_window(1)
     expect second.wait_for_exit(5s) == 1 and screen(second).contains("open in another window")
 
     press(first, "p", "Props 2")
     first.signal(:kill)
     _ = first.wait_for_exit(5s)
-    press(start_game(), "", "Props 2")
+    press(start_window(1), "", "Props 2")
   })
 }
 
 test "a kill, a power cut or a failing disk during a save leaves a whole game" {
   scenarios.run(main.main, autostart: false, () => {
-    first = start_game()
+    first = start_window(1)
     press(first, "\r", "Pick 19")
     first.type_text("q")
     expect first.wait_for_exit(5s) == 0
@@ -135,7 +121,7 @@ test "a kill, a power cut or a failing disk during a save leaves a whole game" {
     _ = after.act(:give_up)
 
     simulate(() => {
-      second = start_game()
+      second = start_window(1)
       second.type_text("gyq")
       if second.wait_for_exit(1m) is none { second.signal(:kill) }
     })
@@ -144,28 +130,14 @@ test "a kill, a power cut or a failing disk during a save leaves a whole game" {
   })
 }
 
-pub fn saved_game() -> Game {
-  contents = read_file_bytes("saves/mountain.save") else panic("there's no saved game")
-  save.decode(contents) else panic("the saved game is damaged")
-}
-
-pub fn start_mountain(seed: u32) -> HostProcess {
-  start_command("--save saves --seed {seed}", has_terminal: true)
-}
-
-pub fn quit(program: HostProcess) -> Int? {
-  program.type_text("q")
-  program.wait_for_exit(5s)
-}
-
-pub fn remove_folder() { main_host().run_function(() => io.remove_tree("saves")) }
+fn remove_folder() { main_host().run_function(() => io.remove_tree("saves")) }
 
 test "a window whose folder was deleted doesn't save over the game that's there now" {
   scenarios.run(main.main, autostart: false, () => {
-    first = start_mountain(1)
+    first = start_window(1)
     press(first, "\r", "Pick 19")
     remove_folder()
-    second = start_mountain(2)
+    second = start_window(2)
     press(second, "\r", "Pick 19")
 
     press(first, ".", "Not saved: another game has the folder")
@@ -179,7 +151,7 @@ test "a window whose folder was deleted doesn't save over the game that's there 
     expect quit(first) == 1
     expect first.terminal_output().contains("weren't saved: another game has the folder")
 
-    third = start_mountain(3)
+    third = start_window(3)
     press(third, "", "Props 2")
     expect saved_game().seed == 2 and screen(third) == last_screen
   })
@@ -187,7 +159,7 @@ test "a window whose folder was deleted doesn't save over the game that's there 
 
 test "a window takes over an empty folder that has replaced its own" {
   scenarios.run(main.main, autostart: false, () => {
-    first = start_mountain(1)
+    first = start_window(1)
     press(first, "\r", "Pick 19")
     var expected = saved_game()
     remove_folder()
@@ -198,13 +170,13 @@ test "a window takes over an empty folder that has replaced its own" {
     _ = expected.act(:wait)
     expect saved_game() == expected and not screen(first).contains("Not saved")
 
-    second = start_mountain(2)
+    second = start_window(2)
     expect second.wait_for_exit(5s) == 1
     expect screen(second).contains("this mountain is open in another window")
 
     last_screen = screen(first)
     expect quit(first) == 0
-    third = start_mountain(3)
+    third = start_window(3)
     press(third, "", "Pick 19")
     expect screen(third) == last_screen
   })
@@ -256,7 +228,7 @@ fn Model.save(edit self, window: Window) -> Text? {
 }
 
 fn Model.start(edit self, window: Window, seed: u32) {
-  program = start_mountain(seed)
+  program = start_window(seed)
   at = @make_folder()
   if @folders[at].owner is not none {
     expect program.wait_for_exit(5s) == 1 and screen(program).contains("open in another window")
@@ -338,33 +310,13 @@ test "whatever is done to the folder, each game is saved over by its own window 
   })
 }
 
-// Types the keys and pauses the window before one of its file operations. Returns false if it has
-// too few of them, and so `meanwhile` wasn't called.
-pub fn interrupt(
-  program: HostProcess,
-  keys: Str,
-  operation: Int,
-  meanwhile: concurrent fn(),
-) -> Bool {
-  (_, interruption) = sim.pause_at_file_operation(
-    operation,
-    1m,
-    () => {
-      program.type_text(keys)
-      scenarios.wait(2m)
-    },
-    _ => meanwhile(),
-  )
-  interruption is not none
-}
-
 test "a game that arrives at any point in a save isn't saved over" {
   set_time_limit(120s)
   scenarios.run(main.main, autostart: false, () => {
-    other = start_mountain(2)
+    other = start_window(2)
     expect quit(other) == 0
     main_host().run_function(() => io.rename("saves", "other"))
-    first = start_mountain(1)
+    first = start_window(1)
     press(first, "\r", "Pick 19")
 
     // The save is either an ordinary one, or one that takes over an empty folder.
@@ -373,13 +325,11 @@ test "a game that arrives at any point in a save isn't saved over" {
       main_host().run_function(() => io.make_folders("saves"))
     }
 
-    operation = each(1..=80)
-    has_arrived = interrupt(first, ".", operation, () => main_host().run_function(() => {
+    has_arrived = interrupt_anywhere(first, ".", () => main_host().run_function(() => {
       io.rename("saves", "old")
       io.rename("other", "saves")
     }))
 
-    if operation == 80 { expect not has_arrived }  // So no operation was left out.
     press(first, "p", "Props 2")
     expect saved_game().seed == (if has_arrived { 2 } else { 1 })
   })
@@ -388,13 +338,12 @@ test "a game that arrives at any point in a save isn't saved over" {
 // Lets another program lock the folder, and leave a game there, before each file operation in turn.
 test "an empty folder is taken over only if no game gets there first" {
   scenarios.run(main.main, autostart: false, () => {
-    first = start_mountain(1)
+    first = start_window(1)
     press(first, "\r", "Pick 19")
     remove_folder()
     main_host().run_function(() => io.make_folders("saves"))
 
-    operation = each(1..=80)
-    has_run = interrupt(first, ".", operation, () => main_host().run_function(() => {
+    _ = interrupt_anywhere(first, ".", () => main_host().run_function(() => {
       with save.Held = save.Holder.new() {
         save.lock("saves") catch io.Error { reason: :busy, .. } { return }
         save.write("saves", Game.new(2))
@@ -402,7 +351,6 @@ test "an empty folder is taken over only if no game gets there first" {
       }
     }))
 
-    if operation == 80 { expect not has_run }  // So no operation was left out.
     is_taken = read_file_bytes("second was here") is not none
     expect saved_game().seed == (if is_taken { 2 } else { 1 })
     expect quit(first) == (if is_taken { 1 } else { 0 })
@@ -411,17 +359,14 @@ test "an empty folder is taken over only if no game gets there first" {
 
 test "a window that has lost its folder never locks out the game that's there now" {
   scenarios.run(main.main, autostart: false, () => {
-    first = start_mountain(1)
+    first = start_window(1)
     press(first, "\r", "Pick 19")
     remove_folder()
-    second = start_mountain(2)
+    second = start_window(2)
     expect quit(second) == 0
 
-    operation = each(1..=80)
-    has_run = interrupt(first, ".", operation, () => main_host().run_function(() => {
+    _ = interrupt_anywhere(first, ".", () => main_host().run_function(() => {
       with save.Held = save.Holder.new() { save.lock("saves") }
     }))
-
-    if operation == 80 { expect not has_run }  // So no operation was left out.
   })
 }
