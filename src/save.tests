@@ -1,3 +1,5 @@
+// These tests call the module itself, on a fake disk. The whole program's saving is tested in
+// reopening.tests, folder_changes.tests and file_changes.tests.
 import system { FakeDisk }
 import ./grid
 import ./ground

@@ -119,10 +119,10 @@ test "an exact copy of the save file is as good as the file itself" {
   })
 }
 
-// Both windows reach one file. The outer one gets there through a link.
-table Window | folder: Str {
-  inner      | "games/trial"
-  outer      | "games"
+// There are two windows, which reach one file. The outer one gets there through a link.
+table Side | folder: Str {
+  inner    | "games/trial"
+  outer    | "games"
 }
 
 const shared_file = "games/trial/mountain.save"
@@ -135,24 +135,24 @@ const idle_keys = ["x", "u", "nn", "??"]
 
 // What a player can do with two windows and a shell. A window that's open makes a move, and one
 // that isn't is started.
-type Step =
-  | play(Window)
-  | idle(Window, u8)
-  | quit(Window)
+type FileStep =
+  | play(Side)
+  | idle(Side, u8)
+  | quit(Side)
   | delete
   | cut_short(u8)
   | back_up
   | restore
 
-type Steps = List<Step> where it.size <= 24
+type FileSteps = List<FileStep> where it.size <= 24
 
 // A game is known by its mountain's seed. `own` is what the window last read or wrote.
-data ModelWindow { program: HostProcess, game: u32, own: List<u8>? }
+data FileUser { program: HostProcess, game: u32, own: List<u8>? }
 
-type Model { windows: Map<Window, ModelWindow> = Map(), backup: List<u8> }
+type FileModel { windows: Map<Side, FileUser> = Map(), backup: List<u8> }
 
 // Returns why the window can't keep its game in a file that holds this, if it can't.
-fn refusal(window: Window, own: List<u8>?, found: List<u8>?) -> Text? {
+fn refusal(window: Side, own: List<u8>?, found: List<u8>?) -> Text? {
   // A link has to lead to a file that's already there.
   if found is none {
     return if window is :outer { "no such file or folder" } else { none }
@@ -162,7 +162,7 @@ fn refusal(window: Window, own: List<u8>?, found: List<u8>?) -> Text? {
 }
 
 // Checks what a window did to a file that held `before`, and returns why it couldn't save.
-fn Model.check_file(edit self, window: Window, before: List<u8>?) -> Text? {
+fn FileModel.check_file(edit self, window: Side, before: List<u8>?) -> Text? {
   edit open = @windows[window]
   after = read_file_bytes(shared_file)
   reason = refusal(window, open.own, before)
@@ -176,7 +176,7 @@ fn Model.check_file(edit self, window: Window, before: List<u8>?) -> Text? {
   reason
 }
 
-fn Model.press(edit self, window: Window, keys: Str, before: List<u8>?) {
+fn FileModel.press(edit self, window: Side, keys: Str, before: List<u8>?) {
   program = @windows[window].program
   program.type_text(keys)
   scenarios.wait(1s)
@@ -187,7 +187,7 @@ fn Model.press(edit self, window: Window, keys: Str, before: List<u8>?) {
   }
 }
 
-fn Model.start(edit self, window: Window, seed: u32, before: List<u8>?) {
+fn FileModel.start(edit self, window: Side, seed: u32, before: List<u8>?) {
   program = start_window(seed, window.folder)
   var current = seed
   if before is some(contents) {
@@ -197,11 +197,11 @@ fn Model.start(edit self, window: Window, seed: u32, before: List<u8>?) {
     }
   }
 
-  @windows[window] = ModelWindow { program, game: current, own: before }
+  @windows[window] = FileUser { program, game: current, own: before }
   @press(window, "", before)
 }
 
-fn Model.run(edit self, step: Step, seed: u32) {
+fn FileModel.run(edit self, step: FileStep, seed: u32) {
   before = read_file_bytes(shared_file)
   match step {
     :play(window) if not @windows.has(window) => @start(window, seed, before)
@@ -231,10 +231,10 @@ fn Model.run(edit self, step: Step, seed: u32) {
 }
 
 test "whatever is done to the file, a window saves over only its own, and says if it can't" (
-  steps: Steps,
+  steps: FileSteps,
 ) {
   scenarios.run(main.main, autostart: false, () => {
-    var model = Model { backup: earlier_builds_save }
+    var model = FileModel { backup: earlier_builds_save }
     model.run(:play(:inner), 0)
     link_games_to_trial()
     model.run(:play(:outer), 0)
