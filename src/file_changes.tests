@@ -3,12 +3,14 @@ import bytes
 import file_details
 import io
 import server/scenarios { HostProcess, main_host, read_file_bytes, remove_file, write_file }
+import ./folder_lock { FolderLock, LockedFolder }
 import ./game { Game }
 import ./helpers/machine {
   interrupt_anywhere, interrupt_at, max_operations, press, quit, saved_game, screen, start_window,
 }
 import ./helpers/mountain_14 { first_trip }
 import ./main
+import ./own_bytes { KnownBytes, OwnBytes }
 import ./save
 
 with scenarios
@@ -293,7 +295,7 @@ test "when two windows save one file at the same time, just one of them succeeds
 
     // The second has read the file by the time that it tries to save a game of its own.
     _ = interrupt_anywhere(first, "\r", () => main_host().run_function(() => {
-      with save.Held = save.Holder.new() {
+      with FolderLock = LockedFolder.new(), OwnBytes = KnownBytes.new() {
         save.lock("games")
         _ = save.read("games")
         save.write("games", Game.new(2)) catch _ { return }

@@ -2,9 +2,11 @@
 // machine.
 import io
 import server/scenarios { HostProcess, main_host, read_file_bytes }
+import ./folder_lock { FolderLock, LockedFolder }
 import ./game { Game }
 import ./helpers/machine { interrupt_anywhere, press, quit, saved_game, screen, start_window }
 import ./main
+import ./own_bytes { KnownBytes, OwnBytes }
 import ./save
 
 with scenarios
@@ -223,7 +225,7 @@ test "an empty folder is taken over only if no game gets there first" {
     main_host().run_function(() => io.make_folders("saves"))
 
     _ = interrupt_anywhere(first, ".", () => main_host().run_function(() => {
-      with save.Held = save.Holder.new() {
+      with FolderLock = LockedFolder.new(), OwnBytes = KnownBytes.new() {
         save.lock("saves") catch io.Error { reason: :busy, .. } { return }
         save.write("saves", Game.new(2))
         io.save("second was here", "")
@@ -245,7 +247,7 @@ test "a window that has lost its folder never locks out the game that's there no
     expect quit(second) == 0
 
     _ = interrupt_anywhere(first, ".", () => main_host().run_function(() => {
-      with save.Held = save.Holder.new() { save.lock("saves") }
+      with FolderLock = LockedFolder.new() { save.lock("saves") }
     }))
   })
 }

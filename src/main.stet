@@ -7,7 +7,9 @@ import screen_io { ScreenIo }
 import terminal
 import extra/term_ui as ui
 import ./app { App }
+import ./folder_lock { FolderLock, LockedFolder }
 import ./game { Game }
+import ./own_bytes { KnownBytes, OwnBytes }
 import ./save
 import ./view
 
@@ -108,7 +110,7 @@ fn play(options: Options) -> ui.Ending {
 
 pub fn main() -> u8 {
   options = cli.read<Options>("mountain") catch e { return cli.report(e) }
-  ending = with save.Held = save.Holder.new() {
+  ending = with FolderLock = LockedFolder.new(), OwnBytes = KnownBytes.new() {
     play(options) catch failure { return io.report(1, "mountain: {failure.message}") }
   }
 

@@ -8,7 +8,8 @@ import ./helpers/sketch { game_on }
 with Env = FakeEnv { vars: Map(), arguments: ["--save", "saves", "--seed", "1"] },
   Fs, Disk, FileInfo, FileControl = FakeDisk.new(),
   Log = FakeLog.new(),
-  save.Held = save.Holder.new(),
+  FolderLock = LockedFolder.new(),
+  OwnBytes = KnownBytes.new(),
   Signals = FakeSignals.new(),
   Stdin = FakeStdin { input: [], stays_open: true },
   Stdout, Console = FakeStdout.new(),
@@ -63,7 +64,7 @@ fn save_scarred_game(folder: Path) -> Game {
   _ = scarred.act(:enter(ground.ways_in(scarred.terrain)[4]))
   _ = scarred.act(:give_up)
   expect scarred.terrain.has(:scar)
-  with save.Held = save.Holder.new() {
+  with FolderLock = LockedFolder.new(), OwnBytes = KnownBytes.new() {
     save.lock(folder)
     save.write(folder, scarred)
   }

@@ -4,7 +4,9 @@ import crc
 import file_details
 import io
 import settings
+import ./folder_lock { FolderLock }
 import ./game { Game }
+import ./own_bytes { OwnBytes }
 
 // What comes back is exactly what was saved, down to every scar.
 claim every saved: Game { decode(encode(saved)) == saved }
@@ -54,77 +56,34 @@ pub fn default_folder() -> Path {
     else fail settings.invalid("HOME", "it isn't set, so name a folder with --save")
 }
 
-// What this window may save over. A lock stays with its folder, which can be removed or renamed
-// while another takes its path, and it doesn't protect the file. So this says which folder is
-// locked, and what the file should hold. It's a port because the view's state is copied, and put
-// back after a panic, which a lock and a save can't be.
-pub shared port Held = Holder { keep, is_folder, remember, attempt, recognize, is_in_doubt, size }
-
-pub type Holder {
-  // While the lock is open, no new folder can have the same identity.
-  held: (io.Lock, io.Stat)? = none,
-  own: List<u8>? = none,  // what this window last read or wrote
-  // A save that fails may still have replaced the file, so this is what it would have written.
-  attempted: List<u8>? = none,
-}
-
-pub fn Holder.new() -> Holder { Holder {} }
-
-// This lets go of any earlier lock.
-fn Holder.keep(edit self, take taken: io.Lock, folder: io.Stat) { @held = (taken, folder) }
-
-fn Holder.is_folder(self, found: io.Stat) -> Bool {
-  @held is some((_, folder)) and folder.is_same_file(found)
-}
-
-// The file has been read or written, and holds this.
-fn Holder.remember(edit self, contents: [u8]) { (@own, @attempted) = (copy contents, none) }
-
-fn Holder.attempt(edit self, contents: [u8]) { @attempted = copy contents }
-
-// Returns whether this window may save over these contents.
-fn Holder.recognize(edit self, found: [u8]) -> Bool {
-  claim result == (old @own == copy found or old @attempted == copy found)
-  claim identical(self, Holder { ..old self, own: if result { copy found } else { old @own } })
-
-  if @attempted is some(contents) and contents == found { @own = contents }
-  @own is some(contents) and contents == found
-}
-
-// After a save has failed, what the file holds may not outlast a power cut.
-fn Holder.is_in_doubt(self) -> Bool { @attempted is not none }
-
-// A file that's any longer isn't this window's.
-fn Holder.size(self) -> Size { max(@own?.size else 0, @attempted?.size else 0) }
-
 fn identity(folder: io.Folder) -> io.Stat { folder.stat() else fail folder.error("", :missing) }
 
 // Two games in one folder would overwrite each other's scars, so this fails with :busy if another
 // has it.
 pub fn lock(path: Path) {
   claim if succeeds {
-    (any io.Folder.lock(_, _, is_shared) returned _ { not is_shared }) and Held.keep called
+    (any io.Folder.lock(_, _, is_shared) returned _ { not is_shared }) and FolderLock.hold called
   }
 
   claim never uses files except [files.read, io.Folder.open_or_create, io.Folder.lock]
 
   folder = io.Folder.open_or_create(path)
-  Held.keep(folder.lock(wait: 0s), identity(folder))
+  FolderLock.hold(folder.lock(wait: 0s), identity(folder))
 }
 
 // Whether the path now leads to a folder other than the one that's locked.
 fn is_replaced(path: Path) -> Bool {
-  io.stat(path) is some(found) and found.kind is :folder and not Held.is_folder(found)
+  io.stat(path) is some(found) and found.kind is :folder and not FolderLock.is_on(found)
 }
 
 // Locks a folder that has replaced the game's own, unless another game has it.
 fn take_over(path: Path, folder: io.Folder) {
-  claim before Held.keep(_, _) {
+  claim before FolderLock.hold(_, _) {
     (any io.Folder.lock(_, _, is_shared) returned _ { not is_shared })
       and after io.Folder.lock(_, _, _) returned _ { io.Folder.exists(_, file_name) returned false }
   }
 
-  claim if succeeds { Held.keep called }
+  claim if succeeds { FolderLock.hold called }
 
   // Locking it even for a moment would turn away a copy that's starting, so look first.
   if folder.exists(file_name) { fail Taken {} }
@@ -133,7 +92,7 @@ fn take_over(path: Path, folder: io.Folder) {
 
   // Whoever made the folder may not have made it safe from a power cut.
   io.sync_parent(path)
-  Held.keep(taken, identity(folder))
+  FolderLock.hold(taken, identity(folder))
 }
 
 // Returns none if nothing has been saved yet.
@@ -147,12 +106,12 @@ pub fn read(folder: Path) -> Game? {
     any io.read(_, _) failed problem { problem.reason is :missing }
   }
 
-  claim before Held.remember(contents) { last io.read returned found and found == contents }
+  claim before OwnBytes.note_read(contents) { last io.read returned found and found == contents }
 
   contents = io.read("{folder}/{file_name}") catch io.Error { reason: :missing, .. } { return none }
 
   found = decode(contents) else fail Unreadable {}
-  Held.remember(contents)
+  OwnBytes.note_read(contents)
   found
 }
 
@@ -161,8 +120,12 @@ pub fn read(folder: Path) -> Game? {
 fn read_own(path: Path, folder: io.Folder) -> List<u8>? {
   claim if succeeds and result is some(own) {
     (any io.Folder.read(_, _, _) returned contents { contents == own })
-      and Held.recognize(own) returned true
+      and OwnBytes.has(own) returned true
+      and OwnBytes.note_read(own) called
   }
+
+  // Bytes that weren't this window's never become so by being read.
+  claim before OwnBytes.note_read(noted) { OwnBytes.has(noted) returned true }
 
   claim if succeeds and result is none {
     any io.Folder.read(_, _, _) failed problem { problem.reason is :missing }
@@ -170,7 +133,7 @@ fn read_own(path: Path, folder: io.Folder) -> List<u8>? {
 
   // The file may be a link to another in the folder, which an open folder doesn't follow.
   name = file_details.resolve_inside_text(path, file_name, :follow)
-  contents = folder.read(name, Held.size()) catch e {
+  contents = folder.read(name, OwnBytes.max_size()) catch e {
     match e.reason {
       :missing => return none
       :too_large | :changed | :is_folder | :not_file => fail Changed {}
@@ -178,18 +141,21 @@ fn read_own(path: Path, folder: io.Folder) -> List<u8>? {
     }
   }
 
-  if not Held.recognize(contents) { fail Changed {} }
+  if not OwnBytes.has(contents) { fail Changed {} }
+
+  // If a save that failed left these, they have to stay on record when the next attempt is noted.
+  OwnBytes.note_read(contents)
   contents
 }
 
 // Saves these contents, if the file is missing or still holds `own`.
 fn save_over(path: Path, own: List<u8>?, contents: [u8]) {
   claim if succeeds { io.update returned _ }
-  claim before Held.attempt(attempted) { attempted == contents }
-  claim before Held.remember(written) { written == contents and io.update returned _ }
+  claim before OwnBytes.note_attempt(attempted) { attempted == contents }
+  claim before OwnBytes.note_written(written) { written == contents and io.update returned _ }
 
   file = file_details.resolve_inside(path, file_name, :follow)
-  Held.attempt(contents)
+  OwnBytes.note_attempt(contents)
 
   // An update takes turns with other windows, and looks at the file again just before replacing it.
   io.update(file, wait: time_for_a_turn, found => {
@@ -201,14 +167,14 @@ fn save_over(path: Path, own: List<u8>?, contents: [u8]) {
     copy contents
   })
 
-  Held.remember(contents)
+  OwnBytes.note_written(contents)
 }
 
 // Sees to it that the save file holds this game, and writes only if it has to. It leaves alone
 // another game's folder, and fails with Taken, or a file that isn't its own, and fails with
 // Changed.
 pub fn write(path: Path, current: Game) {
-  claim before save_over(_, _, _) { last Held.is_folder returned true or take_over returned _ }
+  claim before save_over(_, _, _) { last FolderLock.is_on returned true or take_over returned _ }
   claim before save_over(_, own, _) { last read_own returned found and found == own }
   claim io.update.calls.size <= 1
   claim never uses io.update except [save_over]
@@ -228,9 +194,9 @@ pub fn write(path: Path, current: Game) {
   }
 
   folder = io.Folder.open_to_edit(path) catch e { fail io.error("{path}/{file_name}", e.reason) }
-  if not Held.is_folder(identity(folder)) { take_over(path, folder) }
+  if not FolderLock.is_on(identity(folder)) { take_over(path, folder) }
 
   own = read_own(path, folder)
-  if own is some(contents) and not Held.is_in_doubt() and decode(contents) == current { return }
+  if own is some(contents) and not OwnBytes.is_in_doubt() and decode(contents) == current { return }
   save_over(path, own, encode(current))
 }

@@ -1,12 +1,16 @@
 // These tests call the module itself, on a fake disk. The whole program's saving is tested in
 // reopening.tests, folder_changes.tests and file_changes.tests.
 import system { FakeDisk }
+import ./folder_lock { LockedFolder }
 import ./grid
 import ./ground
 import ./helpers/mountain_14 { after_shopping, dig, go_in }
 import ./helpers/screen { type_keys }
+import ./own_bytes { KnownBytes }
 
-with Fs, Disk, FileInfo, FileControl = FakeDisk.new(), Held = Holder.new()
+with Fs, Disk, FileInfo, FileControl = FakeDisk.new(),
+  FolderLock = LockedFolder.new(),
+  OwnBytes = KnownBytes.new()
 
 // The built program saved this on mountain 1, part way through a second trip.
 const sample_without_checksum: [u8] = embed "samples/no_checksum.save"
@@ -149,6 +153,20 @@ test "a save that failed after replacing the file is this window's own, and is f
   write("saves", latest)
   Disk.restart(each(0..10))
   expect read("saves") == latest
+}
+
+test "what one failed save left in the file is still this window's own after a second has failed" {
+  lock("saves")
+  write("saves", Game.new(1))
+  Fs.syncs_before_failure = 1
+  expect write("saves", Game.new(2)) fails io.Error { .. }
+  Fs.syncs_before_failure = 0  // This one fails before it has replaced the file.
+  expect write("saves", Game.new(3)) fails io.Error { .. }
+  expect decode(io.read("saves/mountain.save")) == Game.new(2)
+
+  Fs.syncs_before_failure = none
+  write("saves", Game.new(3))
+  expect decode(io.read("saves/mountain.save")) == Game.new(3)
 }
 
 test "a file that has grown, or a folder in its place, has changed too" {
