@@ -36,11 +36,9 @@ type Failure { message: LogLine }
 fn autosave(folder: Path, edit state: App) {
   state.warning = none
   save.write(folder, state.game) catch e {
-    state.warning = match e {
-      io.Error(problem) => "Not saved: {problem.reason}"
-      save.Taken(taken) => "Not saved: {taken}"
-      save.Changed(changed) => "Not saved: {changed}"
-    }
+    // An io.Error's own text would include the path.
+    reason = if e is io.Error(problem) { "{problem.reason}" } else { "{e}" }
+    state.warning = "Not saved: {reason}"
   }
 }
 

@@ -71,9 +71,60 @@ pub fn lock(path: Path) {
   FolderLock.hold(folder.lock(wait: 0s), identity(folder))
 }
 
-// Whether the path now leads to a folder other than the one that's locked.
-fn is_replaced(path: Path) -> Bool {
-  io.stat(path) is some(found) and found.kind is :folder and not FolderLock.is_on(found)
+// Returns none if nothing has been saved yet.
+pub fn read(folder: Path) -> Game? {
+  claim if succeeds and result is some(found) {
+    any io.read(_, _) returned contents { decode(contents) == found }
+  }
+
+  // A file that's there is never taken for a missing one, which a new game would then replace.
+  claim if succeeds and result is none {
+    any io.read(_, _) failed problem { problem.reason is :missing }
+  }
+
+  claim before OwnBytes.note_read(contents) { last io.read returned found and found == contents }
+
+  contents = io.read("{folder}/{file_name}") catch io.Error { reason: :missing, .. } { return none }
+
+  found = decode(contents) else fail Unreadable {}
+  OwnBytes.note_read(contents)
+  found
+}
+
+// Sees to it that the save file holds this game, and writes only if it has to. It leaves alone
+// another game's folder, and a file that isn't this window's own.
+pub fn write(path: Path, current: Game) {
+  claim before save_over(_, _, _) { last FolderLock.is_on returned true or take_over returned _ }
+  claim before save_over(_, own, _) { last read_own returned found and found == own }
+  claim io.update.calls.size <= 1
+  claim never uses io.update except [save_over]
+  claim never uses files except [
+    files.read,
+    io.Folder.open_to_edit,
+    io.Folder.lock,
+    io.sync_parent,
+    io.update,
+  ]
+
+  // Either the game has just been written, or the file has just been found to hold it.
+  claim if succeeds {
+    (any save_over(_, _, contents) returned _ { decode(contents) == current })
+      or (save_over never called
+        and any read_own(_, _) returned some(contents) { decode(contents) == current })
+  }
+
+  // 1. Check the folder. If it isn't the one that's locked, lock it, or fail with Taken.
+  folder = io.Folder.open_to_edit(path) catch e { fail io.error("{path}/{file_name}", e.reason) }
+  if not FolderLock.is_on(identity(folder)) { take_over(path, folder) }
+
+  // 2. Check the file. Unless it's missing or this window's own, fail with Changed.
+  own = read_own(path, folder)
+
+  // 3. Stop if the file holds this game already, and no failed save has left that in doubt.
+  if own is some(contents) and not OwnBytes.is_in_doubt() and decode(contents) == current { return }
+
+  // 4. Make both checks once more, and replace the file, whose new bytes are this window's own.
+  save_over(path, own, encode(current))
 }
 
 // Locks a folder that has replaced the game's own, unless another game has it.
@@ -93,26 +144,6 @@ fn take_over(path: Path, folder: io.Folder) {
   // Whoever made the folder may not have made it safe from a power cut.
   io.sync_parent(path)
   FolderLock.hold(taken, identity(folder))
-}
-
-// Returns none if nothing has been saved yet.
-pub fn read(folder: Path) -> Game? {
-  claim if succeeds and result is some(found) {
-    any io.read(_, _) returned contents { decode(contents) == found }
-  }
-
-  // A file that's there is never taken for a missing one, which a new game would then replace.
-  claim if succeeds and result is none {
-    any io.read(_, _) failed problem { problem.reason is :missing }
-  }
-
-  claim before OwnBytes.note_read(contents) { last io.read returned found and found == contents }
-
-  contents = io.read("{folder}/{file_name}") catch io.Error { reason: :missing, .. } { return none }
-
-  found = decode(contents) else fail Unreadable {}
-  OwnBytes.note_read(contents)
-  found
 }
 
 // Returns what the save file holds, or none if it's missing. Fails with Changed unless that's this
@@ -148,7 +179,8 @@ fn read_own(path: Path, folder: io.Folder) -> List<u8>? {
   contents
 }
 
-// Saves these contents, if the file is missing or still holds `own`.
+// Saves these contents, if the folder is still the locked one, and the file is missing or still
+// holds `own`.
 fn save_over(path: Path, own: List<u8>?, contents: [u8]) {
   claim if succeeds { io.update returned _ }
   claim before OwnBytes.note_attempt(attempted) { attempted == contents }
@@ -162,41 +194,13 @@ fn save_over(path: Path, own: List<u8>?, contents: [u8]) {
     claim if succeeds { result == contents and (found is none or found == own) }
 
     // It has opened the folder for itself, so that may not be the one that was checked.
-    if is_replaced(path) { fail Taken {} }
+    if io.stat(path) is some(folder) and folder.kind is :folder and not FolderLock.is_on(folder) {
+      fail Taken {}
+    }
+
     if found is some(held) and own != copy held { fail Changed {} }
     copy contents
   })
 
   OwnBytes.note_written(contents)
-}
-
-// Sees to it that the save file holds this game, and writes only if it has to. It leaves alone
-// another game's folder, and fails with Taken, or a file that isn't its own, and fails with
-// Changed.
-pub fn write(path: Path, current: Game) {
-  claim before save_over(_, _, _) { last FolderLock.is_on returned true or take_over returned _ }
-  claim before save_over(_, own, _) { last read_own returned found and found == own }
-  claim io.update.calls.size <= 1
-  claim never uses io.update except [save_over]
-  claim never uses files except [
-    files.read,
-    io.Folder.open_to_edit,
-    io.Folder.lock,
-    io.sync_parent,
-    io.update,
-  ]
-
-  // Either the game has just been written, or the file has just been found to hold it.
-  claim if succeeds {
-    (any save_over(_, _, contents) returned _ { decode(contents) == current })
-      or (save_over never called
-        and any read_own(_, _) returned some(contents) { decode(contents) == current })
-  }
-
-  folder = io.Folder.open_to_edit(path) catch e { fail io.error("{path}/{file_name}", e.reason) }
-  if not FolderLock.is_on(identity(folder)) { take_over(path, folder) }
-
-  own = read_own(path, folder)
-  if own is some(contents) and not OwnBytes.is_in_doubt() and decode(contents) == current { return }
-  save_over(path, own, encode(current))
 }
