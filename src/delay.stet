@@ -1,7 +1,7 @@
 // A proof that more open ground, more props and less sap never make a tunnel close sooner. Nothing
 // here is built into the program.
 import ./forecast { Countdowns }
-import ./grid { Direction, Spot, spot_count }
+import ./grid { spot_count }
 import ./ground { Ground, Terrain }
 import ./healing { after_waiting }
 import ./sap

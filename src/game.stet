@@ -4,7 +4,7 @@ import ./delay
 import ./forecast
 import ./gear { Pack, Tool }
 import ./generate
-import ./grid { Direction, Spot, spot_count }
+import ./grid { Direction, Spot }
 import ./ground { Amber, Terrain, Wound }
 import ./healing
 import ./lamp { Seen }
@@ -238,35 +238,15 @@ pub fn Game.verdict(self) -> Verdict {
 
 // Plays one turn: the miner acts, and then the mountain heals.
 pub fn Game.act(edit self, action: Action) -> Outcome {
+  // --- What's allowed ---
+
+  // An action succeeds if, and only if, the rules allow it.
   claim succeeds == rules.is_allowed(old self, action)
 
   // An action that's refused costs nothing, not even a turn.
   claim if fails { identical(self, old self) }
 
-  // Amber reaches camp when the miner walks out with it, and in no other way.
-  claim if succeeds and result is :came_home(sack) {
-    sack == old @trip?.sack and @haul == old @haul + sack
-  } else {
-    @haul == old @haul
-  }
-
-  // A sack is lost if the miner is caught or gives up, and in no other way.
-  claim if succeeds and result is :caught(sack) | :gave_up(sack) {
-    sack == (old @trip?.sack else 0) and @lost == old @lost + sack
-  } else {
-    @lost == old @lost
-  }
-
-  // Walking out keeps what's left of the pack. Being caught or giving up loses all of it.
-  claim if succeeds and @trip is none {
-    @pack == if result is :came_home(_) { old @pack } else { Pack {} }
-  }
-
-  // However a trip ends, the only clamp that holds through the night is an iron one from that trip.
-  claim if succeeds and @trip is none { rules.is_nightfall(old self, action, @veins) }
-
-  // No tunnel that's open in the morning is about to heal.
-  claim if succeeds and @trip is none { healing.knit(@terrain, @veins) == @terrain }
+  // --- A turn underground ---
 
   // While the trip goes on, each action takes one turn and does only what it's for.
   claim if succeeds and @trip is some(trip) {
@@ -302,6 +282,16 @@ pub fn Game.act(edit self, action: Action) -> Outcome {
     delay.counts_never_jump(old @terrain, old @veins, @terrain, @veins)
   }
 
+  // --- When a trip ends ---
+
+  // A trip ends only when the miner walks out, gives up or is caught.
+  claim if succeeds {
+    (result is :gave_up(_)) == (action is :give_up)
+      and (result is :came_home(_))
+        == (rules.destination(old self, action) is some(to) and old @terrain[to] is :sky)
+      and (@trip is none) == (result is :came_home(_) | :caught(_) | :gave_up(_))
+  }
+
   // The miner is only ever caught in a cell whose count has run out, and a prop always saves them.
   claim if succeeds and result is :caught(_) {
     rules.is_too_late(old self, action) and action is not :prop
@@ -317,13 +307,32 @@ pub fn Game.act(edit self, action: Action) -> Outcome {
     rules.is_clamp_too_late(old self, clamp) == (result is :caught(_))
   }
 
-  // Otherwise a trip ends only when the miner walks out or gives up.
-  claim if succeeds {
-    (result is :gave_up(_)) == (action is :give_up)
-      and (result is :came_home(_))
-        == (rules.destination(old self, action) is some(to) and old @terrain[to] is :sky)
-      and (@trip is none) == (result is :came_home(_) | :caught(_) | :gave_up(_))
+  // --- What the end of a trip does ---
+
+  // Amber reaches camp when the miner walks out with it, and in no other way.
+  claim if succeeds and result is :came_home(sack) {
+    sack == old @trip?.sack and @haul == old @haul + sack
+  } else {
+    @haul == old @haul
   }
+
+  // A sack is lost if the miner is caught or gives up, and in no other way.
+  claim if succeeds and result is :caught(sack) | :gave_up(sack) {
+    sack == (old @trip?.sack else 0) and @lost == old @lost + sack
+  } else {
+    @lost == old @lost
+  }
+
+  // Walking out keeps what's left of the pack. Being caught or giving up loses all of it.
+  claim if succeeds and @trip is none {
+    @pack == if result is :came_home(_) { old @pack } else { Pack {} }
+  }
+
+  // However a trip ends, the only clamp that holds through the night is an iron one from that trip.
+  claim if succeeds and @trip is none { rules.is_nightfall(old self, action, @veins) }
+
+  // No tunnel that's open in the morning is about to heal.
+  claim if succeeds and @trip is none { healing.knit(@terrain, @veins) == @terrain }
 
   match action {
     :enter(way) => @enter(way)

@@ -47,7 +47,8 @@ pub fn knit(terrain: Terrain, veins: Veins) -> Terrain {
       == (terrain[spot] is :open(_) and has_fed_wall(terrain, veins, spot, 4))
   }
 
-  // So the middle of a chamber is safe until its edges have closed.
+  // So the middle of a chamber is safe until its edges have closed. This stays because it's the
+  // brief's own rule, and doesn't depend on `sap.is_fed` being right about what a wall is.
   claim every spot in 0..spot_count {
     if result[spot] != terrain[spot] {
       any direction: Direction {

@@ -4,7 +4,7 @@
 import ./forecast
 import ./game { Action, Game, Trip }
 import ./gear { Pack, Tool }
-import ./grid { Spot, spot_count }
+import ./grid { Spot }
 import ./ground { Terrain, Wound }
 import ./healing
 import ./veins { Clamp, Segment, Veins }

@@ -132,13 +132,16 @@ pub fn Veins.clamp_at(self, spot: Spot) -> Clamp? { @segments[try @index_at(spot
 // Stops the sap at this spot, and in every branch beyond it.
 pub fn Veins.set_clamp(edit self, spot: Spot, clamp: Clamp = :plain) {
   claim @adds_clamp(old self, spot, clamp)
+
+  // A vein dries if its sap came through this spot, and every other one goes on working.
+  claim every other in 0..spot_count { @works_at(other) == (old self).works_without(other, spot) }
+
+  // So the clamped cell is dry, and no dry vein starts to work. These two stay because they don't
+  // use `works_without`, and would still catch the harm if that had the same slip as the code.
   claim not @works_at(spot)
   claim every other in 0..spot_count {
     if @works_at(other) { (old self).works_at(other) }
   }
-
-  // A vein dries if its sap came through this spot, and every other one goes on working.
-  claim every other in 0..spot_count { @works_at(other) == (old self).works_without(other, spot) }
 
   for edit segment in @segments {
     if segment.spot == spot and segment.clamp is none { segment.clamp = clamp }
